@@ -1,0 +1,27 @@
+// A season is the same stretch of the calendar in every year.
+import time { Date }
+
+// A date's place in the calendar of a leap year, so that March 1 is day 61 in every year. Outings
+// are stored with this number, so changing it takes a migration.
+pub type CalendarDay = Int where 1 <= it <= 366
+
+pub const days_each_side = 21
+
+const days_before_month = [0, 31, 60, 91, 121, 152, 182, 213, 244, 274, 305, 335]
+
+pub fn calendar_day(date: Date) -> CalendarDay { days_before_month[date.month - 1] + date.day }
+
+// Returns the days of the season around `middle`, which may run over the new year.
+pub fn days_around(middle: CalendarDay) -> List<Int> {
+  claim every day in 1..=366 {
+    result.has(day) == ((day - middle).abs() <= 21 or (day - middle).abs() >= 366 - 21)
+  }
+
+  var days = List<Int>()
+  for day in 1..367 {
+    apart = (day - middle).abs()
+    if min(apart, 366 - apart) <= days_each_side { days.push(day) }
+  }
+
+  days
+}

@@ -1,0 +1,18 @@
+fn day_of(text: Str) -> CalendarDay { calendar_day(Date.parse(text) else panic("not a date")) }
+
+test "a date has its place in a leap year, whatever its own year" {
+  for date in Date { year: 2027, month: 1, day: 1 }.through(Date {
+    year: 2028,
+    month: 12,
+    day: 31,
+  }) {
+    expect calendar_day(date) == Date { ..date, year: 2000 }.day_of_year()
+  }
+}
+
+test "a season runs over the new year" {
+  days = days_around(day_of("2027-01-07"))
+  expect days.size == 43
+  expect days.has(day_of("2019-12-17")) and not days.has(day_of("2019-12-16"))
+  expect days.has(day_of("2024-01-28")) and not days.has(day_of("2024-01-29"))
+}
