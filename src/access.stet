@@ -6,10 +6,13 @@ import keys
 import sql { Row }
 import server/auth
 import server/http { Staff }
+import server/row_ids { Id }
 import server/tables
 import server/verbs
+import ./geo { Latitude, Longitude }
 
 // ## Callers
+// A `Staff` is a reviewer or an admin.
 
 // In order of rank, since the library knows a role by its number.
 pub type Role = member | reviewer | admin
@@ -59,4 +62,51 @@ Accounts is tables.OfMember {
 
 pub fn accounts(admin: Admin) -> sql.Writable<Accounts, sql.Everyone> {
   Accounts.whole().for_staff(admin.staff)
+}
+
+// ## Species and sites
+// Anyone who's signed in may read these.
+
+pub type SpeciesTable {}
+
+pub data Species is Json, Row {
+  id: Id<SpeciesTable>,
+  name: Text,
+  is_rare: Bool,
+  is_protected: Bool,
+}
+
+SpeciesTable is tables.Unowned {
+  name = "species"
+  Public = Species
+}
+
+pub SpeciesTable is row_ids.Table {
+  Key = Int
+  fn column() -> row_ids.Column { SpeciesTable.whole().ids_in("id") }
+}
+
+pub fn species() -> sql.Rows<Species> { SpeciesTable.readable() }
+
+pub fn editable_species(admin: Admin) -> sql.Writable<SpeciesTable, sql.Everyone> {
+  SpeciesTable.whole().for_staff(admin.staff)
+}
+
+pub type Sites {}
+pub data Site is Json, Row { id: Id<Sites>, name: Text, latitude: Latitude, longitude: Longitude }
+
+Sites is tables.Unowned {
+  name = "site"
+  Public = Site
+}
+
+pub Sites is row_ids.Table {
+  Key = Int
+  fn column() -> row_ids.Column { Sites.whole().ids_in("id") }
+}
+
+pub fn sites() -> sql.Rows<Site> { Sites.readable() }
+
+pub fn editable_sites(reviewer: Staff<Text>) -> sql.Writable<Sites, sql.Everyone> {
+  Sites.whole().for_staff(reviewer)
 }

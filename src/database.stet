@@ -24,5 +24,27 @@ pub Migrations is db.Schema {
         insert into account (name, role) values ('admin', 'admin')
         """,
     ),
+    db.step(
+      "create_species",
+      """
+        create table species (
+          id bigserial primary key,
+          name text not null,
+          is_rare boolean not null,
+          is_protected boolean not null);
+        create unique index species_by_name on species (lower(name))
+        """,
+    ),
+    db.step(
+      "create_site",
+      """
+        create table site (
+          id bigserial primary key,
+          name text not null,
+          latitude float8 not null check (latitude between -90 and 90),
+          longitude float8 not null check (longitude between -180 and 180));
+        create index site_by_latitude on site (latitude)
+        """,
+    ),
   ]
 }

@@ -1,9 +1,9 @@
-import keys
+import keys { KeyChecks }
 import server/scenarios { anonymous }
 import ./helpers { add_account, add_member, add_reviewer, admin, test_keys, with_server }
 
 with scenarios
-with Keys, keys.KeyChecks = test_keys()
+with Keys, KeyChecks = test_keys()
 
 test "only admins manage accounts" {
   with_server(() => {

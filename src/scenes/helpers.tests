@@ -31,3 +31,16 @@ pub fn add_account(name: Str, role: Str) -> TestClient {
 
 pub fn add_member(name: Str) -> TestClient { add_account(name, "member") }
 pub fn add_reviewer(name: Str) -> TestClient { add_account(name, "reviewer") }
+
+pub fn add_species(name: Str, is_rare: Bool = false, is_protected: Bool = false) -> Int {
+  admin().post("/species", species_body(name, is_rare, is_protected)).int_at("id")
+}
+
+pub fn species_body(name: Str, is_rare: Bool = false, is_protected: Bool = false) -> Text {
+  json.object().put("name", name).put("is_rare", is_rare).put("is_protected", is_protected).finish()
+}
+
+pub fn add_site(name: Str, latitude: F64 = 52.0, longitude: F64 = 1.0) -> Int {
+  body = json.object().put("name", name).put("latitude", latitude).put("longitude", longitude)
+  admin().post("/sites", body.finish()).int_at("id")
+}

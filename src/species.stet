@@ -1,0 +1,46 @@
+// The species that can be reported. Admins keep the list, and say which are rare or protected.
+import error
+import json { Json }
+import server/db { Page, Tx }
+import server/http { Created, SignedIn }
+import server/owned
+import server/row
+import server/verbs { Verbs }
+import ./access { Admin, Species }
+
+pub fn add_routes(edit router: http.Router<Text>) {
+  router.read("GET /species", list_species)
+  router.change("POST /species", add_species)
+  router.change("PUT /species/:id", replace_species)
+}
+
+type Name = Text where 1 <= it.char_count() <= 100
+data Search is http.Query { name: Name? = none }
+
+fn list_species(_: SignedIn<Text>, search: Search, paging: owned.Wanted<500>) -> Page<Species> {
+  var rows = access.species()
+  if search.name is some(part) {
+    rows = rows.where("name ilike '%' || {db.escape_like(part)} || '%'")
+  }
+
+  db.page<Species>(rows, "id", paging.page())
+}
+
+// The marks have no defaults, so that a request can't lift a protection by leaving it out.
+data Details is Json { name: Name, is_rare: Bool, is_protected: Bool }
+
+// A name that's taken gets 409, from the unique index.
+fn add_species(admin: Admin, edit tx: Tx, new: Details) -> Created<Species> {
+  Created(row.required(tx.execute_one<Species>("""
+    insert into {access.editable_species(admin)} (name, is_rare, is_protected)
+    values ({new.name}, {new.is_rare}, {new.is_protected}) returning *
+    """)))
+}
+
+fn replace_species(admin: Admin, edit tx: Tx, id: Int, new: Details) -> Species {
+  error.found(tx.execute_one<Species>("""
+    update {access.editable_species(admin)}
+    set name = {new.name}, is_rare = {new.is_rare}, is_protected = {new.is_protected}
+    where id = {id} returning *
+    """))
+}
