@@ -5,7 +5,7 @@ import json { Json }
 import keys
 import sql { Row }
 import server/auth
-import server/http { Staff }
+import server/http { SignedIn, Staff }
 import server/row_ids { Id }
 import server/tables
 import server/verbs
@@ -109,4 +109,56 @@ pub fn sites() -> sql.Rows<Site> { Sites.readable() }
 
 pub fn editable_sites(reviewer: Staff<Text>) -> sql.Writable<Sites, sql.Everyone> {
   Sites.whole().for_staff(reviewer)
+}
+
+// ## A member's own records
+
+pub type Checklists {}
+
+Checklists is tables.OfMember {
+  name = "checklist"
+  member_column = "member_id"
+}
+
+pub Checklists is row_ids.Table {
+  Key = Int
+  fn column() -> row_ids.Column { Checklists.whole().ids_in("id") }
+}
+
+pub fn own_checklists(member: SignedIn<Text>) -> sql.Writable<Checklists> {
+  Checklists.writable(member.owner())
+}
+
+pub type Sightings {}
+
+Sightings is tables.OfParent {
+  Parent = Checklists
+  name = "sighting"
+  parent_column = "checklist_id"
+}
+
+pub fn own_sightings(member: SignedIn<Text>) -> sql.Writable<Sightings, sql.Children> {
+  Sightings.under(own_checklists(member).as_parents()).writable()
+}
+
+// ## Outings
+// An outing is one visit to a site, and has a checklist from each person who was on it.
+
+pub type Outings {}
+
+Outings is tables.Shared {
+  name = "outing"
+  fixed = ["code", "site_id", "date", "calendar_day"]
+}
+
+pub fn own_outings(member: SignedIn<Text>) -> sql.Rows<Outings> {
+  Outings.rows().where("id in (select outing_id from {own_checklists(member)})").read_only()
+}
+
+data OutingInUse is Row { outing_id: Int }
+
+// The outings that have no checklist yet, or none any longer. Anyone may add or delete these.
+pub fn empty_outings() -> sql.Writable<Outings, sql.Everyone> {
+  in_use = Checklists.whole().any_owner_read<OutingInUse>("true")
+  Outings.rows().where("not exists (select 1 from {in_use} used where used.outing_id = outing.id)")
 }

@@ -46,5 +46,31 @@ pub Migrations is db.Schema {
         create index site_by_latitude on site (latitude)
         """,
     ),
+    db.step(
+      "create_checklist",
+      """
+        create table outing (
+          id bigserial primary key,
+          code uuid not null unique,
+          site_id bigint not null references site,
+          date date not null,
+          calendar_day integer not null check (calendar_day between 1 and 366));
+        create index outing_by_season on outing (site_id, calendar_day);
+        create table checklist (
+          id bigserial primary key,
+          member_id bigint not null references account,
+          outing_id bigint not null references outing,
+          is_complete boolean not null,
+          constraint one_checklist_each unique (outing_id, member_id));
+        create index checklist_by_member on checklist (member_id, id);
+        create table sighting (
+          id bigserial primary key,
+          checklist_id bigint not null references checklist on delete cascade,
+          species_id bigint not null references species,
+          count integer check (count > 0),
+          note text,
+          constraint species_listed_once unique (checklist_id, species_id))
+        """,
+    ),
   ]
 }

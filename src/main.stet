@@ -11,6 +11,7 @@ import server/db { Db }
 import server/http
 import ./access { Role }
 import ./accounts
+import ./checklists
 import ./database
 import ./sites
 import ./species
@@ -19,6 +20,7 @@ fn add_routes(edit router: http.Router<Text>) {
   accounts.add_routes(edit router)
   species.add_routes(edit router)
   sites.add_routes(edit router)
+  checklists.add_routes(edit router)
   router.health("/healthz", () => true)
 }
 

@@ -1,9 +1,9 @@
 // Helpers for the tests that run the real server beside an empty database, on a simulated network
 // and clock. The clock starts on 2027-03-01, at 09:00 UTC.
-import json
+import json { Json }
 import keys { FakeKeys }
 import server/db { Schema }
-import server/scenarios { TestClient, as_user }
+import server/scenarios { Reply, TestClient, as_user }
 import server/test_db
 import /src/database
 import /src/main
@@ -43,4 +43,33 @@ pub fn species_body(name: Str, is_rare: Bool = false, is_protected: Bool = false
 pub fn add_site(name: Str, latitude: F64 = 52.0, longitude: F64 = 1.0) -> Int {
   body = json.object().put("name", name).put("latitude", latitude).put("longitude", longitude)
   admin().post("/sites", body.finish()).int_at("id")
+}
+
+data Seen is Json { species_id: Int }
+
+// A checklist to send.
+pub data Visit {
+  site_id: Int,
+  species: List<Int> = [],
+  date: Text = "2027-03-01",
+  is_complete: Bool = true,
+}
+
+pub fn Visit.body(self) -> Text {
+  json.object()
+    .put("site_id", @site_id)
+    .put("date", @date)
+    .put("is_complete", @is_complete)
+    .put("sightings", @species.map(species_id => Seen { species_id }))
+    .finish()
+}
+
+pub fn try_submit(client: TestClient, visit: Visit) -> Reply {
+  client.post("/checklists", visit.body())
+}
+
+pub fn submit(client: TestClient, visit: Visit) -> Reply {
+  reply = try_submit(client, visit)
+  expect reply.status() == 201
+  reply
 }

@@ -1,0 +1,124 @@
+// A checklist is what one member saw on one outing. It can't be edited, so what was counted or
+// reviewed is what they sent. To correct one, they delete it and send another.
+import error
+import format
+import json { Json }
+import sql { Row }
+import time { Date }
+import server/db { Page, Tx }
+import server/http { Created, SignedIn }
+import server/owned
+import server/row
+import server/row_ids { Id }
+import server/verbs { Verbs }
+import ./access { Checklists, Site, Species }
+import ./outings
+
+pub fn add_routes(edit router: http.Router<Text>) {
+  router.change("POST /checklists", submit)
+  router.read("GET /checklists", list_checklists)
+  router.query("GET /checklists/:id", show_checklist)
+  router.change("DELETE /checklists/:id", delete_checklist)
+}
+
+// ## Reading
+
+data Summary is Json, Row { id: Id<Checklists>, site_id: Int, date: Date, is_complete: Bool }
+data Sighting is Json, Row { species_id: Int, name: Text, count: Int?, note: Text? }
+
+data Checklist is Json { summary: format.Flat<Summary>, sightings: List<Sighting> }
+
+// The sightings are deleted with their checklist, so its id covers their text.
+Checklist is row_ids.Searchable { skip sightings }
+
+fn summaries(member: SignedIn<Text>) -> sql.Rows<Summary> {
+  """
+    select checklist.id, site_id, date, is_complete
+    from {access.own_checklists(member)}
+    join {access.own_outings(member)} on outing.id = checklist.outing_id
+    """
+}
+
+fn list_checklists(member: SignedIn<Text>, paging: owned.Wanted<100>) -> Page<Summary> {
+  db.page<Summary>(summaries(member), "id desc", paging.page())
+}
+
+fn show_checklist(member: SignedIn<Text>, edit tx: Tx, id: Int) -> Checklist {
+  summary = error.found(tx.find<Summary>(summaries(member), id))
+  sightings = tx.all<Sighting>("""
+    select species_id, species.name, count, note
+    from {access.own_sightings(member)} join {access.species()} on species.id = species_id
+    where checklist_id = {id} order by species_id
+    """)
+  Checklist { summary: format.Flat(summary), sightings }
+}
+
+// ## Writing
+
+const max_checklists_each = 50_000
+
+type Count = Int where 1 <= it <= 100_000_000
+type Note = Text where it.char_count() <= 1000
+
+data NewSighting is Json, Row { species_id: Int, count: Count? = none, note: Note? = none }
+type NewSightings = List<NewSighting> where it.size <= 1000
+
+// `is_complete` has no default, since only the member knows whether they recorded everything.
+data NewChecklist is Json { site_id: Int, date: Date, is_complete: Bool, sightings: NewSightings }
+
+fn submit(member: SignedIn<Text>, edit tx: Tx, new: NewChecklist) -> Created<Checklist> {
+  check_date(new.date, Clock.now())
+  check_quota(edit tx, member)
+  _ = error.check_field("site_id", tx.find<Site>(access.sites(), new.site_id), "isn't a site")
+  _ = species_of(edit tx, new.sightings)
+
+  outing_id = outings.start(edit tx, new.site_id, new.date)
+  id = row.required(tx.execute_one<Int>("""
+    insert into {access.own_checklists(member)} (outing_id, is_complete)
+    values ({outing_id}, {new.is_complete}) returning id
+    """))
+  _ = tx.insert_all(access.own_sightings(member).under_parent(id), new.sightings)
+  Created(show_checklist(member, edit tx, id))
+}
+
+// The date is the site's own, and the earliest time zone is 14 hours ahead of UTC.
+fn check_date(date: Date, now: Moment) {
+  if date.is_after(time.date(now + 14h)) {
+    fail error.bad_request("That date hasn't come yet.", code: "future_date")
+  }
+
+  if date.year == 0 {
+    fail error.bad_request("There was no year 0.", code: "no_such_date")
+  }
+}
+
+fn check_quota(edit tx: Tx, member: SignedIn<Text>) {
+  stored = row.required(tx.one<Int>("select count(*) from {access.own_checklists(member)}"))
+  if stored >= max_checklists_each {
+    fail error.conflict("You have as many checklists as a member may keep.", code: "quota")
+  }
+}
+
+// Fails unless each sighting is of a different, known species.
+fn species_of(edit tx: Tx, sightings: [NewSighting]) -> List<Species> {
+  ids = sightings.map(sighting => sighting.species_id)
+  if Set.of(ids).size < ids.size {
+    fail error.bad_request("A species is listed twice.", code: "repeated_species")
+  }
+
+  found = tx.all<Species>("select * from {access.species()} where id = any({ids})")
+  if found.size < ids.size {
+    fail error.bad_request("A species_id isn't a species.", code: "unknown_species")
+  }
+
+  found
+}
+
+fn delete_checklist(member: SignedIn<Text>, edit tx: Tx, id: Int) {
+  outing_id = error.found(
+    tx.execute_one<Int>(
+      "delete from {access.own_checklists(member)} where id = {id} returning outing_id"
+    )
+  )
+  outings.delete_if_empty(edit tx, outing_id)
+}
