@@ -4,6 +4,7 @@
 import json { Json }
 import keys
 import sql { Row }
+import uuid { Uuid }
 import server/auth
 import server/http { SignedIn, Staff }
 import server/row_ids { Id }
@@ -153,6 +154,11 @@ Outings is tables.Shared {
 
 pub fn own_outings(member: SignedIn<Text>) -> sql.Rows<Outings> {
   Outings.rows().where("id in (select outing_id from {own_checklists(member)})").read_only()
+}
+
+// Whoever has been given an outing's code may find it.
+pub fn outing_with_code(code: Uuid) -> sql.Rows<Outings> {
+  Outings.rows().where("code = {code}").read_only()
 }
 
 data OutingInUse is Row { outing_id: Int }

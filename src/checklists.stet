@@ -5,6 +5,7 @@ import format
 import json { Json }
 import sql { Row }
 import time { Date }
+import uuid { Uuid }
 import server/db { Page, Tx }
 import server/http { Created, SignedIn }
 import server/owned
@@ -18,12 +19,20 @@ pub fn add_routes(edit router: http.Router<Text>) {
   router.change("POST /checklists", submit)
   router.read("GET /checklists", list_checklists)
   router.query("GET /checklists/:id", show_checklist)
+  router.change("PUT /checklists/:id/outing", join_outing)
   router.change("DELETE /checklists/:id", delete_checklist)
 }
 
 // ## Reading
 
-data Summary is Json, Row { id: Id<Checklists>, site_id: Int, date: Date, is_complete: Bool }
+data Summary is Json, Row {
+  id: Id<Checklists>,
+  site_id: Int,
+  date: Date,
+  is_complete: Bool,
+  outing_code: Uuid,
+}
+
 data Sighting is Json, Row { species_id: Int, name: Text, count: Int?, note: Text? }
 
 data Checklist is Json { summary: format.Flat<Summary>, sightings: List<Sighting> }
@@ -33,7 +42,7 @@ Checklist is row_ids.Searchable { skip sightings }
 
 fn summaries(member: SignedIn<Text>) -> sql.Rows<Summary> {
   """
-    select checklist.id, site_id, date, is_complete
+    select checklist.id, site_id, date, is_complete, code as outing_code
     from {access.own_checklists(member)}
     join {access.own_outings(member)} on outing.id = checklist.outing_id
     """
@@ -64,7 +73,13 @@ data NewSighting is Json, Row { species_id: Int, count: Count? = none, note: Not
 type NewSightings = List<NewSighting> where it.size <= 1000
 
 // `is_complete` has no default, since only the member knows whether they recorded everything.
-data NewChecklist is Json { site_id: Int, date: Date, is_complete: Bool, sightings: NewSightings }
+data NewChecklist is Json {
+  site_id: Int,
+  date: Date,
+  is_complete: Bool,
+  sightings: NewSightings,
+  outing_code: Uuid? = none,
+}
 
 fn submit(member: SignedIn<Text>, edit tx: Tx, new: NewChecklist) -> Created<Checklist> {
   check_date(new.date, Clock.now())
@@ -72,7 +87,12 @@ fn submit(member: SignedIn<Text>, edit tx: Tx, new: NewChecklist) -> Created<Che
   _ = error.check_field("site_id", tx.find<Site>(access.sites(), new.site_id), "isn't a site")
   _ = species_of(edit tx, new.sightings)
 
-  outing_id = outings.start(edit tx, new.site_id, new.date)
+  outing_id = match new.outing_code {
+    some(code) => outings.find_to_join(edit tx, code, new.site_id, new.date)
+    none => outings.start(edit tx, new.site_id, new.date)
+  }
+
+  // A member's second checklist for one outing gets 409, from the unique key.
   id = row.required(tx.execute_one<Int>("""
     insert into {access.own_checklists(member)} (outing_id, is_complete)
     values ({outing_id}, {new.is_complete}) returning id
@@ -112,6 +132,20 @@ fn species_of(edit tx: Tx, sightings: [NewSighting]) -> List<Species> {
   }
 
   found
+}
+
+data Joining is Json { outing_code: Uuid }
+data Membership is Row { id: Int, outing_id: Int }
+
+// This is for companions who each sent a checklist before they swapped a code.
+fn join_outing(member: SignedIn<Text>, edit tx: Tx, id: Int, joining: Joining) -> Checklist {
+  summary = error.found(tx.find<Summary>(summaries(member), id))
+  outing_id = outings.find_to_join(edit tx, joining.outing_code, summary.site_id, summary.date)
+
+  before = row.required(tx.find<Membership>(access.own_checklists(member), id))
+  tx.save(access.own_checklists(member), before, Membership { id, outing_id })
+  outings.delete_if_empty(edit tx, before.outing_id)
+  show_checklist(member, edit tx, id)
 }
 
 fn delete_checklist(member: SignedIn<Text>, edit tx: Tx, id: Int) {

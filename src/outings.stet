@@ -1,6 +1,9 @@
-// An outing is one visit to a site. Reporting rates count outings, and not checklists.
+// An outing is one visit to a site. Reporting rates count outings, and not checklists. People who
+// went together put their checklists in one outing, by passing its code among themselves.
+import error
+import sql { Row }
 import time { Date }
-import uuid
+import uuid { Uuid }
 import server/db { Tx }
 import server/row
 import ./access
@@ -13,6 +16,19 @@ pub fn start(edit tx: Tx, site_id: Int, date: Date) -> Int {
     insert into {access.empty_outings()} (code, site_id, date, calendar_day)
     values ({code}, {site_id}, {date}, {season.calendar_day(date)}) returning id
     """))
+}
+
+data Outing is Row { id: Int, site_id: Int, date: Date }
+
+// Returns the id of the outing with this code, if a checklist for this site and date may join it.
+pub fn find_to_join(edit tx: Tx, code: Uuid, site_id: Int, date: Date) -> Int {
+  outing = tx.one<Outing>("select id, site_id, date from {access.outing_with_code(code)}")
+    else fail error.bad_request("No outing has that code.", code: "unknown_outing")
+  if outing.site_id != site_id or outing.date != date {
+    fail error.conflict("That outing was at another site or on another date.", code: "other_outing")
+  }
+
+  outing.id
 }
 
 pub fn delete_if_empty(edit tx: Tx, id: Int) {

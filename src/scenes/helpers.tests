@@ -53,6 +53,7 @@ pub data Visit {
   species: List<Int> = [],
   date: Text = "2027-03-01",
   is_complete: Bool = true,
+  outing_code: Text? = none,
 }
 
 pub fn Visit.body(self) -> Text {
@@ -60,6 +61,7 @@ pub fn Visit.body(self) -> Text {
     .put("site_id", @site_id)
     .put("date", @date)
     .put("is_complete", @is_complete)
+    .put("outing_code", @outing_code)
     .put("sightings", @species.map(species_id => Seen { species_id }))
     .finish()
 }
@@ -72,4 +74,9 @@ pub fn submit(client: TestClient, visit: Visit) -> Reply {
   reply = try_submit(client, visit)
   expect reply.status() == 201
   reply
+}
+
+pub fn join(client: TestClient, checklist_id: Int, outing_code: Str) -> Reply {
+  body = json.object().put("outing_code", outing_code).finish()
+  client.put("/checklists/{checklist_id}/outing", body)
 }
