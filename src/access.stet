@@ -136,6 +136,7 @@ Sightings is tables.OfParent {
   Parent = Checklists
   name = "sighting"
   parent_column = "checklist_id"
+  may_cross = ["reviewer_id"]
 }
 
 pub fn own_sightings(member: SignedIn<Text>) -> sql.Writable<Sightings, sql.Children> {
@@ -168,3 +169,16 @@ pub fn empty_outings() -> sql.Writable<Outings, sql.Everyone> {
   in_use = Checklists.whole().any_owner_read<OutingInUse>("true")
   Outings.rows().where("not exists (select 1 from {in_use} used where used.outing_id = outing.id)")
 }
+
+// ## What reviewers reach
+
+pub fn all_sightings(reviewer: Staff<Text>) -> sql.Writable<Sightings, sql.Everyone> {
+  tables.any_owner_references<Sightings>()  // A verdict names its reviewer.
+  Sightings.whole(Checklists.whole()).for_staff(reviewer)
+}
+
+pub fn all_checklists(reviewer: Staff<Text>) -> sql.Rows<Checklists> {
+  Checklists.whole().for_staff(reviewer).read_only()
+}
+
+pub fn all_outings(_: Staff<Text>) -> sql.Rows<Outings> { Outings.rows().read_only() }

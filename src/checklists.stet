@@ -14,6 +14,7 @@ import server/row_ids { Id }
 import server/verbs { Verbs }
 import ./access { Checklists, Site, Species }
 import ./outings
+import ./unusual { Status }
 
 pub fn add_routes(edit router: http.Router<Text>) {
   router.change("POST /checklists", submit)
@@ -33,7 +34,7 @@ data Summary is Json, Row {
   outing_code: Uuid,
 }
 
-data Sighting is Json, Row { species_id: Int, name: Text, count: Int?, note: Text? }
+data Sighting is Json, Row { species_id: Int, name: Text, count: Int?, note: Text?, status: Status }
 
 data Checklist is Json { summary: format.Flat<Summary>, sightings: List<Sighting> }
 
@@ -55,7 +56,7 @@ fn list_checklists(member: SignedIn<Text>, paging: owned.Wanted<100>) -> Page<Su
 fn show_checklist(member: SignedIn<Text>, edit tx: Tx, id: Int) -> Checklist {
   summary = error.found(tx.find<Summary>(summaries(member), id))
   sightings = tx.all<Sighting>("""
-    select species_id, species.name, count, note
+    select species_id, species.name, count, note, status
     from {access.own_sightings(member)} join {access.species()} on species.id = species_id
     where checklist_id = {id} order by species_id
     """)
@@ -69,7 +70,7 @@ const max_checklists_each = 50_000
 type Count = Int where 1 <= it <= 100_000_000
 type Note = Text where it.char_count() <= 1000
 
-data NewSighting is Json, Row { species_id: Int, count: Count? = none, note: Note? = none }
+data NewSighting is Json { species_id: Int, count: Count? = none, note: Note? = none }
 type NewSightings = List<NewSighting> where it.size <= 1000
 
 // `is_complete` has no default, since only the member knows whether they recorded everything.
@@ -81,11 +82,13 @@ data NewChecklist is Json {
   outing_code: Uuid? = none,
 }
 
+data SightingToAdd is Row { species_id: Int, count: Int?, note: Text?, status: Status }
+
 fn submit(member: SignedIn<Text>, edit tx: Tx, new: NewChecklist) -> Created<Checklist> {
   check_date(new.date, Clock.now())
   check_quota(edit tx, member)
   _ = error.check_field("site_id", tx.find<Site>(access.sites(), new.site_id), "isn't a site")
-  _ = species_of(edit tx, new.sightings)
+  sightings = with_statuses(edit tx, new.sightings)
 
   outing_id = match new.outing_code {
     some(code) => outings.find_to_join(edit tx, code, new.site_id, new.date)
@@ -97,7 +100,7 @@ fn submit(member: SignedIn<Text>, edit tx: Tx, new: NewChecklist) -> Created<Che
     insert into {access.own_checklists(member)} (outing_id, is_complete)
     values ({outing_id}, {new.is_complete}) returning id
     """))
-  _ = tx.insert_all(access.own_sightings(member).under_parent(id), new.sightings)
+  _ = tx.insert_all(access.own_sightings(member).under_parent(id), sightings)
   Created(show_checklist(member, edit tx, id))
 }
 
@@ -120,18 +123,24 @@ fn check_quota(edit tx: Tx, member: SignedIn<Text>) {
 }
 
 // Fails unless each sighting is of a different, known species.
-fn species_of(edit tx: Tx, sightings: [NewSighting]) -> List<Species> {
+fn with_statuses(edit tx: Tx, sightings: [NewSighting]) -> List<SightingToAdd> {
   ids = sightings.map(sighting => sighting.species_id)
   if Set.of(ids).size < ids.size {
     fail error.bad_request("A species is listed twice.", code: "repeated_species")
   }
 
   found = tx.all<Species>("select * from {access.species()} where id = any({ids})")
-  if found.size < ids.size {
-    fail error.bad_request("A species_id isn't a species.", code: "unknown_species")
-  }
-
-  found
+  known = Map.of(found, species => (species.id.value, species))
+  sightings.map(sighting => {
+    species = known.get(sighting.species_id)
+      else fail error.bad_request("A species_id isn't a species.", code: "unknown_species")
+    SightingToAdd {
+      species_id: sighting.species_id,
+      count: sighting.count,
+      note: sighting.note,
+      status: unusual.first_status(species),
+    }
+  })
 }
 
 data Joining is Json { outing_code: Uuid }

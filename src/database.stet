@@ -72,5 +72,17 @@ pub Migrations is db.Schema {
           constraint species_listed_once unique (checklist_id, species_id))
         """,
     ),
+    db.step(
+      "add_reviews",
+      """
+        alter table sighting
+          add column status text not null default 'pending'
+            check (status in ('accepted', 'pending', 'confirmed', 'rejected')),
+          add column reviewer_id bigint references account,
+          add constraint verdict_has_reviewer
+            check ((status in ('confirmed', 'rejected')) = (reviewer_id is not null));
+        create index sighting_to_review on sighting (status, id) where status <> 'accepted'
+        """,
+    ),
   ]
 }

@@ -13,6 +13,7 @@ import ./access { Role }
 import ./accounts
 import ./checklists
 import ./database
+import ./reviews
 import ./sites
 import ./species
 
@@ -21,6 +22,7 @@ fn add_routes(edit router: http.Router<Text>) {
   species.add_routes(edit router)
   sites.add_routes(edit router)
   checklists.add_routes(edit router)
+  reviews.add_routes(edit router)
   router.health("/healthz", () => true)
 }
 

@@ -21,8 +21,10 @@ test "a checklist is kept as it was sent, and only its member can reach it" {
     )
     expect sent.status() == 201 and ann.get("/checklists/1").body == sent.body
     expect sent.text_at("date") == "2024-02-29" and sent.json_at("is_complete") == "false"
-    expect sent.json_at("sightings")
-      == `[{"species_id":1,"name":"Wren"},{"species_id":2,"name":"Teal","count":12,"note":"On the pool"}]`
+    expect sent.int_at("sightings.size") == 2
+    expect sent.json_at("sightings.0") == `{"species_id":1,"name":"Wren","status":"accepted"}`
+    expect sent.json_at("sightings.1")
+      == `{"species_id":2,"name":"Teal","count":12,"note":"On the pool","status":"accepted"}`
     expect ann.get("/checklists").int_at("items.size") == 1
 
     expect bo.get("/checklists").int_at("items.size") == 0

@@ -80,3 +80,8 @@ pub fn join(client: TestClient, checklist_id: Int, outing_code: Str) -> Reply {
   body = json.object().put("outing_code", outing_code).finish()
   client.put("/checklists/{checklist_id}/outing", body)
 }
+
+pub fn review(client: TestClient, sighting_id: Int, verdict: Str, was: Str = "pending") -> Reply {
+  body = json.object().put("verdict", verdict).put("was", was).finish()
+  client.post("/sightings/{sighting_id}/review", body)
+}
