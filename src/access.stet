@@ -143,6 +143,18 @@ pub fn own_sightings(member: SignedIn<Text>) -> sql.Writable<Sightings, sql.Chil
   Sightings.under(own_checklists(member).as_parents()).writable()
 }
 
+// The species that a member has put on their list by hand.
+pub type ListedSpecies {}
+
+ListedSpecies is tables.OfMember {
+  name = "listed_species"
+  member_column = "member_id"
+}
+
+pub fn own_listed_species(member: SignedIn<Text>) -> sql.Writable<ListedSpecies> {
+  ListedSpecies.writable(member.owner())
+}
+
 // ## Outings
 // An outing is one visit to a site, and has a checklist from each person who was on it.
 

@@ -84,5 +84,14 @@ pub Migrations is db.Schema {
         create index sighting_to_review on sighting (status, id) where status <> 'accepted'
         """,
     ),
+    db.step(
+      "create_listed_species",
+      """
+        create table listed_species (
+          member_id bigint not null references account,
+          species_id bigint not null references species,
+          primary key (member_id, species_id))
+        """,
+    ),
   ]
 }

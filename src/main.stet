@@ -13,6 +13,7 @@ import ./access { Role }
 import ./accounts
 import ./checklists
 import ./database
+import ./life_list
 import ./reviews
 import ./sites
 import ./species
@@ -23,6 +24,7 @@ fn add_routes(edit router: http.Router<Text>) {
   sites.add_routes(edit router)
   checklists.add_routes(edit router)
   reviews.add_routes(edit router)
+  life_list.add_routes(edit router)
   router.health("/healthz", () => true)
 }
 
