@@ -1,0 +1,95 @@
+// Picks sites that complement one another.
+//
+// The chance of finding a species at a site is taken to be its reporting rate there, and sites are
+// taken to be independent. A site's gain is how many new species it's expected to add to those
+// before it, so a bird that an earlier site all but promises is worth little at a later one. Each
+// round takes the site with the greatest gain. That's quick, and easy to explain, though another
+// set of sites can now and then do better as a whole.
+
+// With fewer complete outings than this, a rate is unknown.
+pub const min_outings = 5
+
+// Chances and gains are in billionths, so that their sums don't depend on the order.
+pub const certain = 1_000_000_000
+
+// `reports` is how many complete outings reported the species.
+pub data Tally { species_id: Int, reports: Int }
+
+// A site's counts for one season, with a tally for each species that was reported.
+pub data Counts { outings: Size, tallies: List<Tally> }
+  where tallies.all(tally => 1 <= tally.reports <= outings)
+
+pub fn Counts.is_known(self) -> Bool { @outings >= min_outings }
+
+// A species to look for at a stop. `added_chance` is that of missing it at every earlier stop, and
+// then finding it here.
+pub data Prospect { tally: Tally, added_chance: Int }
+
+// `at` is the site's position among those that were given.
+pub data Stop { at: Int, prospects: List<Prospect> }
+
+pub fn Stop.gain(self) -> Int { @prospects.sum(prospect => prospect.added_chance) }
+
+// The chance that some stops have found each species. It's 0 for one that isn't in the map.
+fn chances_found(stops: [Stop]) -> Map<Int, Int> {
+  var found = Map<Int, Int>()
+  for stop in stops {
+    for prospect in stop.prospects {
+      found.get_or_insert(prospect.tally.species_id, 0) += prospect.added_chance
+    }
+  }
+
+  found
+}
+
+fn stop_at(sites: [Counts], at: Int, seen: Set<Int>, found: Map<Int, Int>) -> Stop {
+  site = sites[at]
+  prospects = site.tallies.filter(tally => not seen.has(tally.species_id)).map(tally => {
+    missed = certain - (found.get(tally.species_id) else 0)
+    Prospect { tally, added_chance: missed * tally.reports / site.outings }
+  })
+
+  Stop { at, prospects }
+}
+
+// Returns none if no site has anything to add.
+fn next_stop(sites: [Counts], seen: Set<Int>, earlier: [Stop]) -> Stop? {
+  found = chances_found(earlier)
+  var best: Stop? = none, best_gain = 0
+  for at, site in sites {
+    if not site.is_known() or earlier.any(stop => stop.at == at) { continue }
+    stop = stop_at(sites, at, seen, found)
+    gain = stop.gain()
+    if gain > best_gain {
+      best = stop
+      best_gain = gain
+    }
+  }
+
+  best
+}
+
+// Returns the stops, best first, for someone who has `seen` some species. Of sites that tie, the
+// first is taken.
+pub fn plan(sites: [Counts], seen: Set<Int>, most: Size) -> List<Stop> {
+  var stops = List<Stop>()
+  while stops.size < most { stops.push(next_stop(sites, seen, stops) else break) }
+  stops
+}
+
+// Adds up the sites' counts of the species that aren't yet `seen`.
+pub fn pool(sites: [Counts], seen: Set<Int>) -> Counts {
+  var reports = Map<Int, Int>()
+  for site in sites {
+    for tally in site.tallies {
+      if not seen.has(tally.species_id) {
+        reports.get_or_insert(tally.species_id, 0) += tally.reports
+      }
+    }
+  }
+
+  Counts {
+    outings: sites.sum(site => site.outings),
+    tallies: reports.map((species_id, n) => Tally { species_id, reports: n }),
+  }
+}

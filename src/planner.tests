@@ -1,0 +1,75 @@
+// A site whose species are numbered from 0.
+fn counts(outings: Size, reports: [Int]) -> Counts {
+  tallies = List.filled_by(reports.size, i => Tally { species_id: i, reports: reports[i] })
+  Counts { outings, tallies: tallies.filter(tally => tally.reports > 0) }
+}
+
+fn route(sites: [Counts], seen: [Int] = [], most: Size = 3) -> List<Int> {
+  plan(sites, Set.of(seen), most).map(stop => stop.at)
+}
+
+test "a poorer site with other birds beats a second rich one with the same birds" {
+  sites = [counts(10, [9, 9, 0]), counts(10, [8, 8, 0]), counts(10, [0, 0, 5])]
+  stops = plan(sites, Set(), 3)
+  expect stops.map(stop => (stop.at, stop.gain()))
+    == [(0, 1_800_000_000), (2, 500_000_000), (1, 160_000_000)]
+  expect route(sites, most: 1) == [0]
+  expect route(sites, seen: [0, 1]) == [2]
+}
+
+test "a site with too few outings, or nothing to add, is left out" {
+  expect route([counts(4, [4, 4]), counts(5, [1])]) == [1]
+  expect route([counts(5, [5]), counts(5, [5]), counts(9, [])]) == [0]
+  expect route([]).is_empty()
+}
+
+type Few = Int where 0 <= it <= 4
+data Drawn { reports: [Few; 4], spare_outings: Few }
+
+fn Drawn.counts(self) -> Counts {
+  reports = @reports.map(n => Int(n))
+  counts((reports.max() else 0) + @spare_outings, reports)
+}
+
+// The textbook formula: each species is found unless every site misses it.
+fn expected_species(visited: [Counts], seen: [Few]) -> F64 {
+  var total = 0.0
+  for species_id in 0..4 {
+    if seen.any(id => id == species_id) { continue }
+    var missed = 1.0
+    for site in visited {
+      tally = site.tallies.first_where(each => each.species_id == species_id) else continue
+      missed *= 1.0 - F64(tally.reports) / F64(site.outings)
+    }
+
+    total += 1.0 - missed
+  }
+
+  total
+}
+
+test "each stop adds what the formula says, and no known site adds more" (
+  drawn: [Drawn],
+  seen: [Few],
+) {
+  sites = drawn.map(site => site.counts())
+  stops = plan(sites, Set.of(seen.map(id => Int(id))), 3)
+  var visited = List<Counts>()
+  for turn in 0..3 {
+    before = expected_species(visited, seen)
+    gain = if turn < stops.size { F64(stops[turn].gain()) / 1e9 } else { 0.0 }
+    for at, site in sites {
+      if site.outings < 5 or stops[..turn].any(stop => stop.at == at) { continue }
+      expect expected_species(visited + [site], seen) - before < gain + 1e-7
+    }
+
+    if turn == stops.size { break }
+    visited.push(sites[stops[turn].at])
+    expect (expected_species(visited, seen) - before - gain).abs() < 1e-7
+  }
+}
+
+test "pooling adds up every site, even an unknown one" {
+  pooled = pool([counts(10, [9, 2, 0]), counts(2, [1, 1, 2])], Set.of([0]))
+  expect pooled == counts(12, [0, 3, 2])
+}
