@@ -7,4 +7,5 @@ limits src/main.stet
 
   // One file says which rows a statement can reach. Plain SQL can reach any (stet doc POSTGRES).
   only src/access may use server/tables
+  only src/rates may use src/access.dated_outings, src/access.complete_checklists, src/access.trusted_sightings
   nobody may use db.unchecked

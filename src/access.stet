@@ -6,11 +6,11 @@ import keys
 import sql { Row }
 import uuid { Uuid }
 import server/auth
-import server/http { SignedIn, Staff }
+import server/http { MaybeStaff, SignedIn, Staff }
 import server/row_ids { Id }
 import server/tables
 import server/verbs
-import ./geo { Latitude, Longitude }
+import ./geo { Latitude, Longitude, Point }
 
 // ## Callers
 // A `Staff` is a reviewer or an admin.
@@ -96,6 +96,8 @@ pub fn editable_species(admin: Admin) -> sql.Writable<SpeciesTable, sql.Everyone
 pub type Sites {}
 pub data Site is Json, Row { id: Id<Sites>, name: Text, latitude: Latitude, longitude: Longitude }
 
+pub fn Site.point(self) -> Point { Point { latitude: @latitude, longitude: @longitude } }
+
 Sites is tables.Unowned {
   name = "site"
   Public = Site
@@ -180,6 +182,34 @@ data OutingInUse is Row { outing_id: Int }
 pub fn empty_outings() -> sql.Writable<Outings, sql.Everyone> {
   in_use = Checklists.whole().any_owner_read<OutingInUse>("true")
   Outings.rows().where("not exists (select 1 from {in_use} used where used.outing_id = outing.id)")
+}
+
+// ## What rates are made of
+// These are everyone's rows, without the columns that say whose they are. package.stet lets only
+// rates.stet use them.
+
+pub data DatedOuting is Row { id: Int, site_id: Int, calendar_day: Int }
+
+pub fn dated_outings() -> sql.Rows<DatedOuting> {
+  "select id, site_id, calendar_day from {Outings.rows()}"
+}
+
+pub data CompleteChecklist is Row { id: Int, outing_id: Int }
+
+pub fn complete_checklists() -> sql.Rows<CompleteChecklist> {
+  Checklists.whole().any_owner_read<CompleteChecklist>("is_complete")
+}
+
+pub data TrustedSighting is Row { checklist_id: Int, species_id: Int }
+
+// For an ordinary member, protected species are left out here, before anything is counted. That
+// goes by the species as it's marked now, so a new protection covers old sightings too.
+pub fn trusted_sightings(user: MaybeStaff<Text>) -> sql.Rows<TrustedSighting> {
+  trusted = Sightings.whole(Checklists.whole()).any_owner_read<TrustedSighting>(
+    "status in ('accepted', 'confirmed')"
+  )
+  if user.staff is not none { return trusted }
+  trusted.where("species_id in (select id from {species()} where not is_protected)")
 }
 
 // ## What reviewers reach

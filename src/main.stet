@@ -17,6 +17,7 @@ import ./life_list
 import ./reviews
 import ./sites
 import ./species
+import ./suggestions
 
 fn add_routes(edit router: http.Router<Text>) {
   accounts.add_routes(edit router)
@@ -25,6 +26,7 @@ fn add_routes(edit router: http.Router<Text>) {
   checklists.add_routes(edit router)
   reviews.add_routes(edit router)
   life_list.add_routes(edit router)
+  suggestions.add_routes(edit router)
   router.health("/healthz", () => true)
 }
 

@@ -77,6 +77,11 @@ pub fn plan(sites: [Counts], seen: Set<Int>, most: Size) -> List<Stop> {
   stops
 }
 
+// Returns the gain of a visit to this site alone, or none if it's unknown.
+pub fn gain_alone(sites: [Counts], at: Int, seen: Set<Int>) -> Int? {
+  if sites[at].is_known() { stop_at(sites, at, seen, Map()).gain() } else { none }
+}
+
 // Adds up the sites' counts of the species that aren't yet `seen`.
 pub fn pool(sites: [Counts], seen: Set<Int>) -> Counts {
   var reports = Map<Int, Int>()

@@ -85,3 +85,13 @@ pub fn review(client: TestClient, sighting_id: Int, verdict: Str, was: Str = "pe
   body = json.object().put("verdict", verdict).put("was", was).finish()
   client.post("/sightings/{sighting_id}/review", body)
 }
+
+// Sends `outings` checklists, each for an outing of its own.
+pub fn submit_many(client: TestClient, outings: Int, visit: Visit) {
+  for _ in 0..outings { _ = submit(client, visit) }
+}
+
+// Asks from where `add_site` puts a site by default.
+pub fn suggestions(client: TestClient, query: Str = "radius_km=50") -> Reply {
+  client.get("/suggestions?latitude=52&longitude=1&{query}")
+}

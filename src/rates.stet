@@ -1,0 +1,60 @@
+// Counts what has been reported near a place, in a season.
+import sql { Row }
+import time { Date }
+import server/db { Tx }
+import server/http { MaybeStaff }
+import ./access { DatedOuting, Site }
+import ./geo { Point }
+import ./planner { Counts, Tally }
+import ./season
+
+pub data NearbySite { site: Site, distance_km: F64 }
+
+// Returns the sites within the radius, nearest first.
+pub fn sites_near(edit tx: Tx, center: Point, radius_km: F64) -> List<NearbySite> {
+  (south, north) = geo.latitude_band(center, radius_km)
+  tx.all<Site>("select * from {access.sites()} where latitude between {south} and {north}")
+    .map(site => NearbySite { site, distance_km: geo.distance_km(center, site.point()) })
+    .filter(nearby => nearby.distance_km <= radius_km)
+    .sorted_by(nearby => (nearby.distance_km, nearby.site.id.value))
+}
+
+fn outings_in_season(site_ids: [Int], date: Date) -> sql.Rows<DatedOuting> {
+  days = season.days_around(season.calendar_day(date))
+  access.dated_outings().where("site_id = any({site_ids}) and calendar_day = any({days}::int[])")
+}
+
+data SiteOutings is Row { site_id: Int, outings: Size }
+data SiteReports is Row { site_id: Int, species_id: Int, reports: Int }
+
+// Returns each site's counts, in the order given. An outing counts if it has a complete checklist,
+// and it reports each species that's on any of its complete checklists.
+pub fn count(edit tx: Tx, user: MaybeStaff<Text>, sites: [NearbySite], date: Date) -> List<Counts> {
+  site_ids = sites.map(nearby => nearby.site.id.value)
+  outings = outings_in_season(site_ids, date)
+  totals = tx.all<SiteOutings>("""
+    select site_id, count(distinct outing.id) as outings
+    from {outings} outing join {access.complete_checklists()} checklist on outing_id = outing.id
+    group by site_id
+    """)
+  reported = tx.all<SiteReports>("""
+    select site_id, species_id, count(distinct outing.id) as reports
+    from {outings} outing
+    join {access.complete_checklists()} checklist on outing_id = outing.id
+    join {access.trusted_sightings(user)} sighting on checklist_id = checklist.id
+    group by site_id, species_id
+    """)
+
+  // A site that's in neither result has had no complete outing.
+  outings_at = Map.of(totals, total => (total.site_id, total.outings))
+  var tallies_at = Map<Int, List<Tally>>()
+  for row in reported {
+    tallies_at.get_or_insert(row.site_id, [])
+      .push(Tally { species_id: row.species_id, reports: row.reports })
+  }
+
+  site_ids.map(id => Counts {
+    outings: outings_at.get(id) else 0,
+    tallies: tallies_at.swap_remove(id) else [],
+  })
+}

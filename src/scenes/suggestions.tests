@@ -1,0 +1,112 @@
+import keys { KeyChecks }
+import server/scenarios { Reply }
+import ./helpers {
+  Visit, add_member, add_site, add_species, admin, join, review, submit, submit_many, suggestions,
+  test_keys, with_server,
+}
+
+with scenarios
+with Keys, KeyChecks = test_keys()
+
+// Lists the missing species as "Wren 2/5".
+fn missing(advice: Reply) -> Text {
+  List
+    .filled_by(advice.int_at("missing_species.size"), i => {
+      at = "missing_species.{i}"
+      "{advice.text_at("{at}.name")} {advice.int_at("{at}.reports")}/{advice.int_at("{at}.outings")}"
+    })
+    .join(", ")
+}
+
+test "suggestions complement one another, and show their counts" {
+  with_server(() => {
+    (ann, bo) = (add_member("ann"), add_member("bo"))
+    (wren, teal, jay) = (add_species("Wren"), add_species("Teal"), add_species("Jay"))
+    (marsh, pool) = (add_site("Marsh"), add_site("Pool", 52.1))
+    (wood, hill) = (add_site("Wood", 52.2), add_site("Hill", 52.3))
+    submit_many(bo, 4, Visit { site_id: marsh, species: [wren, teal] })
+    submit_many(bo, 1, Visit { site_id: marsh })
+    submit_many(bo, 3, Visit { site_id: pool, species: [teal] })
+    submit_many(bo, 2, Visit { site_id: pool })
+    submit_many(bo, 2, Visit { site_id: wood, species: [jay] })
+    submit_many(bo, 3, Visit { site_id: wood, species: [wren] })
+    submit_many(bo, 4, Visit { site_id: hill, species: [teal, jay] })
+    expect ann.post("/life-list", `{"species_ids":[1]}`).status() == 204
+
+    advice = suggestions(ann)
+    expect advice.text_at("date") == "2027-03-01"
+      and advice.json_at("expected_new_species") == "1.32"
+    expect missing(advice) == "Teal 11/19, Jay 6/19"
+    for i, name in ["Marsh", "Wood", "Pool"] {
+      expect advice.text_at("suggestions.{i}.name") == name
+    }
+
+    expect advice.json_at("suggestions.2")
+      == `{"site_id":2,"name":"Pool","distance_km":11.1,"outings":5,"added_species":0.12,"species":[`
+        + `{"species_id":2,"name":"Teal","is_protected":false,"reports":3,"outings":5,"rate":0.6,`
+        + `"added_chance":0.12}]}`
+    expect advice.json_at("sites.1.expected_new_species") == "0.6"
+    expect advice.json_at("sites.3")
+      == `{"site_id":4,"name":"Hill","distance_km":33.4,"outings":4,"status":"unknown",`
+        + `"expected_new_species":null}`
+
+    expect suggestions(ann, "radius_km=50&max_sites=1").int_at("suggestions.size") == 1
+    expect suggestions(ann, "radius_km=22.2").int_at("sites.size") == 2
+    expect suggestions(ann, "radius_km=22.3").int_at("sites.size") == 3
+    expect suggestions(bo).int_at("suggestions.size") == 0 and missing(suggestions(bo)) == ""
+  })
+}
+
+test "only complete checklists count, and a shared outing counts once" {
+  with_server(() => {
+    (ann, bo, cy, di) = (add_member("ann"), add_member("bo"), add_member("cy"), add_member("di"))
+    (wren, teal, jay) = (add_species("Wren"), add_species("Teal"), add_species("Jay"))
+    site_id = add_site("Marsh")
+    partial = Visit { site_id, species: [wren, jay], is_complete: false }
+    code = submit(bo, partial).text_at("outing_code")
+    expect missing(suggestions(ann)) == "" and suggestions(ann).int_at("sites.0.outings") == 0
+
+    _ = submit(cy, Visit { site_id, species: [wren], outing_code: code })
+    late = submit(di, Visit { site_id, species: [wren, teal] }).int_at("id")
+    expect missing(suggestions(ann)) == "Wren 2/2, Teal 1/2"
+    expect join(di, late, code).status() == 200
+    expect missing(suggestions(ann)) == "Wren 1/1, Teal 1/1"
+    expect suggestions(ann).json_at("missing_species.0.rate") == "null"
+  })
+}
+
+test "an unusual sighting counts only while it stands confirmed" {
+  with_server(() => {
+    (ann, bo, site_id) = (add_member("ann"), add_member("bo"), add_site("Marsh"))
+    _ = submit(bo, Visit { site_id, species: [add_species("Wren"), add_species("Hoopoe", true)] })
+    expect missing(suggestions(ann)) == "Wren 1/1"
+    expect review(admin(), 2, "confirmed").status() == 204
+    expect missing(suggestions(ann)) == "Wren 1/1, Hoopoe 1/1"
+    expect review(admin(), 2, "rejected", was: "confirmed").status() == 204
+    expect missing(suggestions(ann)) == "Wren 1/1"
+  })
+}
+
+test "a season takes in every year, and runs over the new year" {
+  with_server(() => {
+    (ann, bo, site_id) = (add_member("ann"), add_member("bo"), add_site("Marsh"))
+    for date in ["2019-12-16", "2019-12-17", "2026-01-28", "2026-01-29"] {
+      _ = submit(bo, Visit { site_id, date, species: [add_species(date)] })
+    }
+
+    expect missing(suggestions(ann, "radius_km=1&date=2028-01-07"))
+      == "2019-12-17 1/2, 2026-01-28 1/2"
+  })
+}
+
+test "a trip has to make sense, though there may be nowhere to go" {
+  with_server(() => {
+    ann = add_member("ann")
+    for query in ["", "radius_km=-1", "radius_km=501", "radius_km=NaN", "radius_km=5&max_sites=0"] {
+      expect suggestions(ann, query).status() == 400
+    }
+
+    expect suggestions(ann).body
+      == `{"date":"2027-03-01","expected_new_species":0,"suggestions":[],"missing_species":[],"sites":[]}`
+  })
+}

@@ -1,0 +1,147 @@
+// Tells a member where to go, and shows the counts behind each choice.
+import format
+import json { Json }
+import time { Date }
+import server/db { Tx }
+import server/http { MaybeStaff }
+import server/verbs { Verbs }
+import ./access { Species }
+import ./geo { Latitude, Longitude, Point }
+import ./life_list
+import ./planner { Counts, Stop, Tally }
+import ./rates { NearbySite }
+
+pub fn add_routes(edit router: http.Router<Text>) { router.query("GET /suggestions", suggest) }
+
+type Radius = F64 where 0.0 <= it <= 500.0
+type StopCount = Int where 1 <= it <= 10
+
+data Trip is http.Query {
+  latitude: Latitude,
+  longitude: Longitude,
+  radius_km: Radius,
+  date: Date? = none,
+  max_sites: StopCount = 3,
+}
+
+data Advice is Json {
+  date: Date,
+  expected_new_species: F64,
+  suggestions: List<Suggestion>,
+  missing_species: List<SpeciesRate>,
+  sites: List<SiteSummary>,
+}
+
+data Suggestion {
+  site_id: Int,
+  name: Text,
+  distance_km: F64,
+  outings: Int,
+  added_species: F64,
+  species: List<Prospect>,
+}
+
+data Prospect { rate: format.Flat<SpeciesRate>, added_chance: F64 }
+
+data SpeciesRate {
+  species_id: Int,
+  name: Text,
+  is_protected: Bool,
+  reports: Int,
+  outings: Int,
+  rate: F64?,
+}
+
+type Knowledge = known | unknown
+
+data SiteSummary {
+  site_id: Int,
+  name: Text,
+  distance_km: F64,
+  outings: Int,
+  status: Knowledge,
+  expected_new_species: F64?,
+}
+
+// What's unknown is sent as null.
+SpeciesRate is Json { writes_null = true }
+SiteSummary is Json { writes_null = true }
+
+fn suggest(user: MaybeStaff<Text>, edit tx: Tx, trip: Trip) -> Advice {
+  date = trip.date else time.date(Clock.now())
+  center = Point { latitude: trip.latitude, longitude: trip.longitude }
+  nearby = rates.sites_near(edit tx, center, trip.radius_km)
+  counts = rates.count(edit tx, user, nearby, date)
+  seen = life_list.species_ids(edit tx, user.caller)
+
+  stops = planner.plan(counts, seen, trip.max_sites)
+  missing = planner.pool(counts, seen)
+  catalog = load_species(edit tx, missing.tallies.map(tally => tally.species_id))
+  Advice {
+    date,
+    expected_new_species: from_billionths(stops.sum(stop => stop.gain())),
+    suggestions: stops.map(stop => describe_stop(stop, nearby[stop.at], counts[stop.at], catalog)),
+    missing_species: missing.tallies
+      .sorted_by(tally => (-tally.reports, tally.species_id))
+      .map(tally => describe_tally(tally, missing, catalog)),
+    sites: List.filled_by(nearby.size, at => {
+      summarize(nearby[at], counts[at], planner.gain_alone(counts, at, seen))
+    }),
+  }
+}
+
+fn load_species(edit tx: Tx, ids: [Int]) -> Map<Int, Species> {
+  found = tx.all<Species>("select * from {access.species()} where id = any({ids})")
+  Map.of(found, species => (species.id.value, species))
+}
+
+fn describe_stop(
+  stop: Stop,
+  nearby: NearbySite,
+  counts: Counts,
+  catalog: Map<Int, Species>,
+) -> Suggestion {
+  Suggestion {
+    site_id: nearby.site.id.value,
+    name: nearby.site.name,
+    distance_km: rounded(nearby.distance_km, 1),
+    outings: counts.outings,
+    added_species: from_billionths(stop.gain()),
+    species: stop.prospects
+      .sorted_by(prospect => (-prospect.added_chance, prospect.tally.species_id))
+      .map(prospect => Prospect {
+        rate: format.Flat(describe_tally(prospect.tally, counts, catalog)),
+        added_chance: from_billionths(prospect.added_chance),
+      }),
+  }
+}
+
+fn describe_tally(tally: Tally, among: Counts, catalog: Map<Int, Species>) -> SpeciesRate {
+  species = catalog.get(tally.species_id) else panic("a sighting's species is in the same snapshot")
+  SpeciesRate {
+    species_id: tally.species_id,
+    name: species.name,
+    is_protected: species.is_protected,
+    reports: tally.reports,
+    outings: among.outings,
+    rate: if among.is_known() { rounded(F64(tally.reports) / F64(among.outings), 4) } else { none },
+  }
+}
+
+fn summarize(nearby: NearbySite, counts: Counts, gain: Int?) -> SiteSummary {
+  SiteSummary {
+    site_id: nearby.site.id.value,
+    name: nearby.site.name,
+    distance_km: rounded(nearby.distance_km, 1),
+    outings: counts.outings,
+    status: if counts.is_known() { :known } else { :unknown },
+    expected_new_species: gain.map(billionths => from_billionths(billionths)),
+  }
+}
+
+fn from_billionths(n: Int) -> F64 { rounded(F64(n) / F64(planner.certain), 4) }
+
+fn rounded(x: F64, places: Int) -> F64 {
+  scale = F64(10.pow(places))
+  (x * scale).round() / scale
+}
