@@ -4,8 +4,8 @@
 SPEC.md is a short brief, so these were decided here. The owner may want them otherwise.
 - **What is a season?** The 21 days on each side of the date's place in the calendar, in every year.
 - **How few checklists are too few?** Under 5 complete outings at the site in that season.
-- **What is unusual?** A species that's marked rare or protected, or one that nobody has recorded
-  within 50 km in that season although 20 or more complete outings were made there.
+- **What is unusual?** A species that's marked rare or protected, or one that no complete
+  checklist has reported within 50 km in that season, although there were 20 or more such outings.
 - **Who isn't an ordinary member?** Reviewers and admins. Their suggestions include protected species.
 - **Does a complete checklist count if its only bird is protected?** Yes, exactly as an empty one
   does. Leaving it out would change the counts that members see, and so give the bird away.

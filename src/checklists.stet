@@ -7,17 +7,18 @@ import sql { Row }
 import time { Date }
 import uuid { Uuid }
 import server/db { Page, Tx }
-import server/http { Created, SignedIn }
+import server/http { Created, MaybeStaff, SignedIn }
 import server/owned
 import server/row
 import server/row_ids { Id }
 import server/verbs { Verbs }
 import ./access { Checklists, Site, Species }
 import ./outings
-import ./unusual { Status }
+import ./rates
+import ./unusual { History, Status }
 
 pub fn add_routes(edit router: http.Router<Text>) {
-  router.change("POST /checklists", submit)
+  router.change_after("POST /checklists", look_around, submit)
   router.read("GET /checklists", list_checklists)
   router.query("GET /checklists/:id", show_checklist)
   router.change("PUT /checklists/:id/outing", join_outing)
@@ -84,12 +85,24 @@ data NewChecklist is Json {
 
 data SightingToAdd is Row { species_id: Int, count: Int?, note: Text?, status: Status }
 
-fn submit(member: SignedIn<Text>, edit tx: Tx, new: NewChecklist) -> Created<Checklist> {
-  check_date(new.date, Clock.now())
-  check_quota(edit tx, member)
-  _ = error.check_field("site_id", tx.find<Site>(access.sites(), new.site_id), "isn't a site")
-  sightings = with_statuses(edit tx, new.sightings)
+data Submission { new: NewChecklist, history: History }
 
+// This reads ahead of the change, which would otherwise conflict with every other checklist that's
+// being sent from the area. So it may miss those, and a member may just overshoot their quota.
+fn look_around(user: MaybeStaff<Text>, take _key: http.CallKey, new: NewChecklist) -> Submission {
+  check_date(new.date, Clock.now())
+  history = db.snapshot(tx => {
+    check_quota(edit tx, user.caller)
+    site = error.check_field("site_id", tx.find<Site>(access.sites(), new.site_id), "isn't a site")
+    rates.history(edit tx, user, site, new.date, new.sightings.map(sighting => sighting.species_id))
+  })
+
+  Submission { new, history }
+}
+
+fn submit(user: MaybeStaff<Text>, edit tx: Tx, submission: Submission) -> Created<Checklist> {
+  (member, new) = (user.caller, submission.new)
+  sightings = with_statuses(edit tx, new.sightings, submission.history)
   outing_id = match new.outing_code {
     some(code) => outings.find_to_join(edit tx, code, new.site_id, new.date)
     none => outings.start(edit tx, new.site_id, new.date)
@@ -123,7 +136,7 @@ fn check_quota(edit tx: Tx, member: SignedIn<Text>) {
 }
 
 // Fails unless each sighting is of a different, known species.
-fn with_statuses(edit tx: Tx, sightings: [NewSighting]) -> List<SightingToAdd> {
+fn with_statuses(edit tx: Tx, sightings: [NewSighting], history: History) -> List<SightingToAdd> {
   ids = sightings.map(sighting => sighting.species_id)
   if Set.of(ids).size < ids.size {
     fail error.bad_request("A species is listed twice.", code: "repeated_species")
@@ -138,7 +151,7 @@ fn with_statuses(edit tx: Tx, sightings: [NewSighting]) -> List<SightingToAdd> {
       species_id: sighting.species_id,
       count: sighting.count,
       note: sighting.note,
-      status: unusual.first_status(species),
+      status: unusual.first_status(species, history),
     }
   })
 }

@@ -3,10 +3,12 @@ import sql { Row }
 import time { Date }
 import server/db { Tx }
 import server/http { MaybeStaff }
+import server/row
 import ./access { DatedOuting, Site }
 import ./geo { Point }
 import ./planner { Counts, Tally }
 import ./season
+import ./unusual { History }
 
 pub data NearbySite { site: Site, distance_km: F64 }
 
@@ -57,4 +59,32 @@ pub fn count(edit tx: Tx, user: MaybeStaff<Text>, sites: [NearbySite], date: Dat
     outings: outings_at.get(id) else 0,
     tallies: tallies_at.swap_remove(id) else [],
   })
+}
+
+// Finds which of some species have been reported around a site, in the season of `date`. It stops
+// counting outings once the area is known to be well watched.
+pub fn history(
+  edit tx: Tx,
+  user: MaybeStaff<Text>,
+  site: Site,
+  date: Date,
+  species_ids: [Int],
+) -> History {
+  area = sites_near(edit tx, site.point(), unusual.area_radius_km)
+  outings = outings_in_season(area.map(nearby => nearby.site.id.value), date)
+  total = row.required(tx.one<Int>("""
+    select count(*) from (
+      select 1 from {outings} outing
+      where exists (select 1 from {access.complete_checklists()} checklist where checklist.outing_id = outing.id)
+      limit {unusual.well_watched}
+    ) counted
+    """))
+  reported = tx.all<Int>("""
+    select distinct species_id
+    from {outings} outing
+    join {access.complete_checklists()} checklist on outing_id = outing.id
+    join {access.trusted_sightings(user)} sighting on checklist_id = checklist.id
+    where species_id = any({species_ids})
+    """)
+  History { outings: total, reported: Set.of(reported) }
 }

@@ -8,8 +8,27 @@ pub type Status = accepted | pending | confirmed | rejected
 pub Status is Json
 pub Status is Row
 
-pub fn first_status(species: Species) -> Status {
-  claim result == if species.is_rare or species.is_protected { :pending } else { :accepted }
+// An area is this far around a site. With fewer complete outings there in the season than
+// `well_watched`, it's no surprise that a species has never been reported.
+pub const area_radius_km = 50.0
+pub const well_watched = 20
 
-  if species.is_rare or species.is_protected { :pending } else { :accepted }
+// What has been reported in a checklist's area and season, in any year.
+pub data History { outings: Int, reported: Set<Int> }
+
+pub fn first_status(species: Species, history: History) -> Status {
+  claim result
+    == if species.is_rare
+        or species.is_protected
+        or (history.outings >= 20 and not history.reported.has(species.id.value)) {
+          :pending
+        } else {
+          :accepted
+        }
+
+  // A protected species never depends on the history, or sending a checklist would be a way to ask
+  // whether others have seen it nearby.
+  if species.is_protected or species.is_rare { return :pending }
+  is_surprise = history.outings >= well_watched and not history.reported.has(species.id.value)
+  if is_surprise { :pending } else { :accepted }
 }

@@ -1,9 +1,9 @@
 import keys { KeyChecks }
 import tasks
-import server/scenarios
+import server/scenarios { TestClient }
 import ./helpers {
-  Visit, add_member, add_reviewer, add_site, add_species, admin, review, submit, test_keys,
-  with_server,
+  Visit, add_member, add_reviewer, add_site, add_species, admin, review, submit, submit_many,
+  test_keys, with_server,
 }
 
 with scenarios
@@ -59,5 +59,40 @@ test "of two verdicts at once only one is saved, and it can be overruled knowing
     expect ann.get("/checklists/1").text_at("sightings.0.status") == verdicts[winner]
     expect review(reviewers[loser], 1, verdicts[loser], was: verdicts[winner]).status() == 204
     expect ann.get("/checklists/1").text_at("sightings.0.status") == verdicts[loser]
+  })
+}
+
+fn first_status(client: TestClient, visit: Visit) -> Text {
+  sent = submit(client, visit)
+  expect client.delete("/checklists/{sent.int_at("id")}").status() == 204
+  sent.text_at("sightings.0.status")
+}
+
+test "a species that's new to a well-watched area and season waits for a reviewer" {
+  with_server(() => {
+    (ann, bo, wren, teal) =
+      (add_member("ann"), add_member("bo"), add_species("Wren"), add_species("Teal"))
+    (marsh, near, far) = (add_site("Marsh"), add_site("Near", 52.44), add_site("Far", 52.46))
+    usual = Visit { site_id: marsh, species: [wren] }
+    surprise = Visit { site_id: near, species: [teal] }
+
+    // These are 19 complete outings, though there are 21 checklists.
+    submit_many(bo, 18, usual)
+    _ = submit(ann, Visit { ..usual, outing_code: submit(bo, usual).text_at("outing_code") })
+    _ = submit(bo, Visit { ..usual, is_complete: false })
+    expect first_status(ann, surprise) == "accepted"
+
+    _ = submit(bo, usual)
+    expect first_status(ann, surprise) == "pending"
+    expect first_status(ann, Visit { ..surprise, species: [wren] }) == "accepted"
+    expect first_status(ann, Visit { ..surprise, site_id: far }) == "accepted"
+    expect first_status(ann, Visit { ..surprise, date: "2026-07-01" }) == "accepted"
+
+    // One sighting makes the next usual, but only once it's confirmed.
+    _ = submit(bo, surprise)
+    expect first_status(ann, surprise) == "pending"
+    expect review(admin(), admin().get("/sightings").int_at("items.0.id"), "confirmed").status()
+      == 204
+    expect first_status(ann, surprise) == "accepted"
   })
 }
