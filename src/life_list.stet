@@ -40,11 +40,17 @@ fn show_list(member: SignedIn<Text>, paging: owned.Wanted<500>) -> Page<Entry> {
   db.page<Entry>(entries(member), "species_id", paging.page())
 }
 
-data Additions is Json { species_ids: List<Int> }
+// The world has about 11,000 species of bird.
+type SpeciesIds = List<Int> where it.size <= 20_000
+
+data Additions is Json { species_ids: SpeciesIds }
 data Listed is Row { species_id: Int }
 
 fn add_by_hand(member: SignedIn<Text>, edit tx: Tx, new: Additions) {
-  ids = tx.all<Int>("select id from {access.species()} where id = any({new.species_ids})")
+  // With `= any`, Postgres would compare each species with each id.
+  ids = tx.all<Int>(
+    "select id from {access.species()} where id in (select unnest({new.species_ids}::bigint[]))"
+  )
   if ids.size < Set.of(new.species_ids).size {
     fail error.bad_request("A species_id isn't a species.", code: "unknown_species")
   }

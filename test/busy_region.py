@@ -1,0 +1,142 @@
+#!/usr/bin/env python3
+"""Runs the built server on a busy region, with the largest requests and many members at once.
+
+CHECKLISTS sets how much history the region has.
+"""
+import json
+import os
+import subprocess
+import time
+import urllib.error
+import urllib.request
+from concurrent.futures import ThreadPoolExecutor
+
+ADMIN = "the-admin-token-of-this-script"
+CHECKLISTS = int(os.environ.get("CHECKLISTS", 20_000))
+SPECIES, SITES, MEMBERS, QUOTA = 11_000, 2_000, 16, 50_000
+WIDEST = "/suggestions?latitude=52&longitude=1&radius_km=500&max_sites=10&date=2025-05-15"
+
+
+def call(token, method, path, body=None, expect=200):
+    request = urllib.request.Request(
+        os.environ["URL"] + path,
+        method=method,
+        data=None if body is None else json.dumps(body, separators=(",", ":")).encode(),
+        headers={"Authorization": f"Bearer {token}", "Content-Type": "application/json"},
+    )
+    try:
+        reply = urllib.request.urlopen(request, timeout=60)
+    except urllib.error.HTTPError as refusal:
+        reply = refusal
+    text = reply.read()
+    assert reply.status == expect, (method, path, reply.status, text[:300])
+    return json.loads(text) if text else None
+
+
+def timed(label, work):
+    start = time.monotonic()
+    result = work()
+    print(f"{label}: {time.monotonic() - start:.2f} s", flush=True)
+    return result
+
+
+def sql(statements):
+    command = ["psql", "-q", "-v", "ON_ERROR_STOP=1", os.environ["DATABASE_URL"]]
+    subprocess.run(command, input=statements, text=True, check=True)
+
+
+def wait_for_server():
+    for _ in range(300):
+        try:
+            return urllib.request.urlopen(os.environ["URL"] + "/healthz")
+        except OSError:
+            time.sleep(0.1)
+    raise SystemExit("the server didn't start")
+
+
+def add_member(number):
+    account = call(ADMIN, "POST", "/accounts", {"name": f"m{number}", "role": "member"}, 201)
+    return call(ADMIN, "POST", f"/accounts/{account['id']}/token", expect=201)["token"]
+
+
+def fill_region():
+    # The sites are within about 300 km, and each checklist has some 15 of 400 local species. The
+    # first member has sent the history, up to as much of it as they may keep.
+    sql(f"""
+        insert into species (name, is_rare, is_protected)
+          select 'Species ' || n, false, n % 50 = 0 from generate_series(1, {SPECIES}) n;
+        insert into site (name, latitude, longitude)
+          select 'Site ' || n, 50 + 4 * random(), -2 + 6 * random() from generate_series(1, {SITES}) n;
+        insert into outing (code, site_id, date, calendar_day)
+          select gen_random_uuid(), 1 + floor({SITES} * random() ^ 3),
+            date '2024-01-01' + n % 366, 1 + n % 366
+          from generate_series(1, {CHECKLISTS}) n;
+        insert into account (id, name, role) values (1000, 'everyone else', 'member');
+        insert into checklist (member_id, outing_id, is_complete)
+          select case when id <= {QUOTA} then 2 else 1000 end, id, id % 5 > 0 from outing;
+        insert into sighting (checklist_id, species_id, status)
+          select distinct id, 1 + floor(400 * random() ^ 2), 'accepted'
+          from checklist, generate_series(1, 16) order by 1;
+        analyze species, site, outing, checklist, sighting;
+    """)
+
+
+def checklist(species_ids, **more):
+    sightings = [{"species_id": each} for each in species_ids]
+    return {"site_id": 1, "date": "2025-05-15", "is_complete": True, "sightings": sightings, **more}
+
+
+def try_largest_requests(veteran, newcomer, collector):
+    advice = timed("widest suggestions", lambda: call(newcomer, "GET", WIDEST))
+    assert len(advice["suggestions"]) == 10 and len(advice["sites"]) == SITES
+    assert all(species["species_id"] % 50 for species in advice["missing_species"])
+    timed("suggestions within 50 km", lambda: call(newcomer, "GET", WIDEST.replace("500", "50")))
+    assert timed("a veteran's", lambda: call(veteran, "GET", WIDEST))["suggestions"] == []
+    timed("a veteran's life list", lambda: call(veteran, "GET", "/life-list"))
+    timed("a veteran's checklists", lambda: call(veteran, "GET", "/checklists"))
+    call(veteran, "POST", "/checklists", checklist([1]), 409 if CHECKLISTS >= QUOTA else 201)
+
+    longest = checklist(range(1, 1001))
+    for sighting in longest["sightings"]:
+        sighting["note"] = "n" * 1000
+    sent = timed("longest checklist", lambda: call(collector, "POST", "/checklists", longest, 201))
+    assert len(sent["sightings"]) == 1000
+    call(collector, "POST", "/checklists", checklist(range(1, 1002)), 400)
+    for status in ["pending", "accepted"]:
+        timed(f"{status} sightings", lambda: call(ADMIN, "GET", f"/sightings?status={status}"))
+    timed("deleting it", lambda: call(collector, "DELETE", f"/checklists/{sent['id']}", expect=204))
+
+    everything = {"species_ids": list(range(1, SPECIES + 1))}
+    timed("listing every species", lambda: call(collector, "POST", "/life-list", everything, 204))
+    assert call(collector, "GET", WIDEST)["missing_species"] == []
+
+
+def try_a_crowd(members):
+    def outings():
+        sites = call(ADMIN, "GET", WIDEST)["sites"]
+        return next(site["outings"] for site in sites if site["site_id"] == 1)
+
+    def send(member):
+        call(member, "POST", "/checklists", checklist(range(1, 31), outing_code=code), 201)
+        for _ in range(5):
+            call(member, "POST", "/checklists", checklist(range(1, 31)), 201)
+
+    before = outings()
+    code = call(ADMIN, "POST", "/checklists", checklist([1]), 201)["outing_code"]
+    with ThreadPoolExecutor(len(members)) as pool:
+        timed("checklists from a crowd", lambda: list(pool.map(send, members)))
+        ask = lambda member: call(member, "GET", WIDEST)
+        timed("widest suggestions for a crowd", lambda: list(pool.map(ask, members)))
+    assert outings() == before + 1 + 5 * len(members)
+
+
+server = subprocess.Popen([os.environ["PROGRAM"]], env={**os.environ, "ADMIN_TOKEN": ADMIN})
+try:
+    wait_for_server()
+    members = [add_member(number) for number in range(MEMBERS)]
+    timed("filling the region", fill_region)
+    try_largest_requests(*members[:3])
+    try_a_crowd(members[1:])
+finally:
+    server.terminate()
+    server.wait()
