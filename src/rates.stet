@@ -27,7 +27,13 @@ fn outings_in_season(site_ids: [Int], date: Date) -> sql.Rows<DatedOuting> {
 }
 
 data SiteOutings is Row { site_id: Int, outings: Size }
-data SiteReports is Row { site_id: Int, species_id: Int, reports: Int }
+
+// A row for each site is much quicker to read than one for each species there.
+data SiteReports is Row { site_id: Int, species_ids: List<Int>, reports: List<Int> }
+
+fn SiteReports.tallies(self) -> List<Tally> {
+  List.filled_by(@reports.size, i => Tally { species_id: @species_ids[i], reports: @reports[i] })
+}
 
 // Returns each site's counts, in the order given. An outing counts if it has a complete checklist,
 // and it reports each species that's on any of its complete checklists.
@@ -40,21 +46,20 @@ pub fn count(edit tx: Tx, user: MaybeStaff<Text>, sites: [NearbySite], date: Dat
     group by site_id
     """)
   reported = tx.all<SiteReports>("""
-    select site_id, species_id, count(distinct outing.id) as reports
-    from {outings} outing
-    join {access.complete_checklists()} checklist on outing_id = outing.id
-    join {access.trusted_sightings(user)} sighting on checklist_id = checklist.id
-    group by site_id, species_id
+    select site_id, array_agg(species_id) as species_ids, array_agg(reports) as reports
+    from (
+      select site_id, species_id, count(distinct outing.id) as reports
+      from {outings} outing
+      join {access.complete_checklists()} checklist on outing_id = outing.id
+      join {access.trusted_sightings(user)} sighting on checklist_id = checklist.id
+      group by site_id, species_id
+    ) tally
+    group by site_id
     """)
 
   // A site that's in neither result has had no complete outing.
   outings_at = Map.of(totals, total => (total.site_id, total.outings))
-  var tallies_at = Map<Int, List<Tally>>()
-  for row in reported {
-    tallies_at.get_or_insert(row.site_id, [])
-      .push(Tally { species_id: row.species_id, reports: row.reports })
-  }
-
+  var tallies_at = Map.of(reported, site => (site.site_id, site.tallies()))
   site_ids.map(id => Counts {
     outings: outings_at.get(id) else 0,
     tallies: tallies_at.swap_remove(id) else [],

@@ -1,9 +1,11 @@
 // Tells a member where to go, and shows the counts behind each choice.
+import error
 import format
 import json { Json }
 import time { Date }
 import server/db { Tx }
 import server/http { MaybeStaff }
+import server/slots
 import server/verbs { Verbs }
 import ./access { Species }
 import ./geo { Latitude, Longitude, Point }
@@ -11,7 +13,7 @@ import ./life_list
 import ./planner { Counts, Stop, Tally }
 import ./rates { NearbySite }
 
-pub fn add_routes(edit router: http.Router<Text>) { router.query("GET /suggestions", suggest) }
+pub fn add_routes(edit router: http.Router<Text>) { router.read("GET /suggestions", suggest) }
 
 type Radius = F64 where 0.0 <= it <= 500.0
 type StopCount = Int where 1 <= it <= 10
@@ -67,16 +69,51 @@ data SiteSummary {
 SpeciesRate is Json { writes_null = true }
 SiteSummary is Json { writes_null = true }
 
-fn suggest(user: MaybeStaff<Text>, edit tx: Tx, trip: Trip) -> Advice {
+fn suggest(user: MaybeStaff<Text>, request: http.Request, trip: Trip) -> Advice {
+  in_turn("suggestions for {user.caller.id}", 1, () => in_turn("suggestions", most_at_once, () => {
+    facts = db.snapshot(tx => gather(edit tx, user, trip))
+    request.compute(() => advise(facts, trip.max_sites))
+  }))
+}
+
+// A wide search of a busy region holds a database connection for seconds. This leaves most of the
+// connections for other routes, and each member's searches run one at a time.
+const most_at_once = 6
+
+fn in_turn(queue: Str, size: Int, work: fn() -> Advice fails error.Error) -> Advice {
+  slots.run_when_free(queue, () => size, 20s, work)
+    else fail error.unavailable("Too many searches are waiting.")
+}
+
+// `counts` has an item for each of `nearby`, and `catalog` has each species that's in them.
+data Facts {
+  date: Date,
+  nearby: List<NearbySite>,
+  counts: List<Counts>,
+  seen: Set<Int>,
+  catalog: Map<Int, Species>,
+}
+
+fn gather(edit tx: Tx, user: MaybeStaff<Text>, trip: Trip) -> Facts {
   date = trip.date else time.date(Clock.now())
   center = Point { latitude: trip.latitude, longitude: trip.longitude }
   nearby = rates.sites_near(edit tx, center, trip.radius_km)
   counts = rates.count(edit tx, user, nearby, date)
   seen = life_list.species_ids(edit tx, user.caller)
+  Facts { date, nearby, counts, seen, catalog: reported_species(edit tx, counts) }
+}
 
-  stops = planner.plan(counts, seen, trip.max_sites)
+fn reported_species(edit tx: Tx, counts: [Counts]) -> Map<Int, Species> {
+  var ids = Set<Int>()
+  for site in counts { ids.extend(site.tallies.map(tally => tally.species_id)) }
+  found = tx.all<Species>("select * from {access.species()} where id = any({ids.keys()})")
+  Map.of(found, species => (species.id.value, species))
+}
+
+fn advise(facts: Facts, max_sites: StopCount) -> Advice {
+  Facts { date, nearby, counts, seen, catalog } = facts
+  stops = planner.plan(counts, seen, max_sites)
   missing = planner.pool(counts, seen)
-  catalog = load_species(edit tx, missing.tallies.map(tally => tally.species_id))
   Advice {
     date,
     expected_new_species: from_billionths(stops.sum(stop => stop.gain())),
@@ -88,11 +125,6 @@ fn suggest(user: MaybeStaff<Text>, edit tx: Tx, trip: Trip) -> Advice {
       summarize(nearby[at], counts[at], planner.gain_alone(counts, at, seen))
     }),
   }
-}
-
-fn load_species(edit tx: Tx, ids: [Int]) -> Map<Int, Species> {
-  found = tx.all<Species>("select * from {access.species()} where id = any({ids})")
-  Map.of(found, species => (species.id.value, species))
 }
 
 fn describe_stop(

@@ -1,4 +1,5 @@
 import keys { KeyChecks }
+import tasks
 import server/scenarios { Reply }
 import ./helpers {
   Visit, add_member, add_site, add_species, admin, join, review, submit, submit_many, suggestions,
@@ -108,5 +109,14 @@ test "a trip has to make sense, though there may be nowhere to go" {
 
     expect suggestions(ann).body
       == `{"date":"2027-03-01","expected_new_species":0,"suggestions":[],"missing_species":[],"sites":[]}`
+  })
+}
+
+test "searches that arrive together are all answered" {
+  with_server(() => {
+    members = List.filled_by(8, i => add_member("member {i}"))
+    submit_many(admin(), 5, Visit { site_id: add_site("Marsh"), species: [add_species("Wren")] })
+    answers = tasks.map_index(16, i => missing(suggestions(members[i % 8])))
+    expect answers.all(answer => answer == "Wren 5/5")
   })
 }
