@@ -149,6 +149,8 @@ fn describe_stop(
 }
 
 fn describe_tally(tally: Tally, among: Counts, catalog: Map<Int, Species>) -> SpeciesRate {
+  claim (result.rate is none) == (among.outings < 5)
+
   species = catalog.get(tally.species_id) else panic("a sighting's species is in the same snapshot")
   SpeciesRate {
     species_id: tally.species_id,
