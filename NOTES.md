@@ -20,3 +20,25 @@ SPEC.md is a short brief, so these were decided here. The owner may want them ot
    most that any site could to the ones before it.
 6. An unusual sighting counts toward no rate until a reviewer who wasn't there has confirmed it.
 7. No other member can read or change my checklists or my list.
+
+## Other rules
+- A shared outing counts if any of its checklists is complete, and reports each species that's on
+  any of its complete ones. Companions don't see each other's checklists, or gain each other's birds.
+- Checklists are one outing only if their members say so, by its code, and they have to agree on the
+  site and the date. Two visits to a site on one day are two outings.
+- A checklist can't be edited, or taken out of an outing. Its member deletes it and sends another.
+- A complete checklist may have no birds. One with a pending or rejected sighting still counts, as if
+  that species hadn't been reported.
+- A checklist's date has to have begun somewhere on Earth.
+- A member's list has every species on their checklists, complete or not, unless the sighting was
+  rejected. Removing a species only undoes adding it by hand.
+- Whether a sighting is unusual is decided when it's sent. Protection applies to old sightings too.
+- A reviewer may overrule any status, but not on an outing that they have a checklist in.
+- Seasons go by a leap year's calendar, so February 29 is one of the 21 days in every year.
+- The radius is as the crow flies. Distance doesn't affect a site's rank, except to break a tie.
+- The rates for the whole radius include the outings at unknown sites.
+- A member may keep 50,000 checklists, each of up to 1,000 species. Requests that arrive together may
+  go slightly past the first of those.
+- A member's searches run one at a time, and six run at once in all. One that waits 20 s gets 503.
+- Species names are unique, whatever their case. Species, sites and accounts can't be deleted.
+- The first admin signs in only with ADMIN_TOKEN, and can't be demoted.

@@ -1,4 +1,88 @@
 # Where to Find New Birds
 
-An HTTP service on Postgres that compares a birdwatcher's list with local checklists, and picks the
-sites most likely to add new species.
+An HTTP service on Postgres that compares a birdwatcher's list with local checklists, and picks a few
+sites that together are likely to add the most new species. NOTES.md has the rules that it keeps,
+and what was decided where SPEC.md is silent.
+
+## Running it
+It needs Postgres 14 or later to be installed.
+
+    export ADMIN_TOKEN=$(openssl rand -hex 16)
+    stet run    # builds it, and serves it at http://127.0.0.1:8080 on a development database
+
+A release (`stet release`) uses the database that DATABASE_URL names. HOST and PORT say where it
+listens, and HOSTS lists the names that it answers to.
+
+In another shell with the same ADMIN_TOKEN, add a site with five outings, and ask as a new member:
+
+    admin() { curl -s -H "Authorization: Bearer $ADMIN_TOKEN" "127.0.0.1:8080$@"; }
+    admin /species --json '{"name": "Bittern", "is_rare": false, "is_protected": false}'
+    admin /sites --json '{"name": "Minsmere", "latitude": 52.25, "longitude": 1.62}'
+    for day in 1 2 3 4 5; do
+      admin /checklists --json '{"site_id": 1, "date": "2026-05-0'$day'", "is_complete": true,
+        "sightings": [{"species_id": 1}]}'
+    done
+    admin /accounts --json '{"name": "Ann", "role": "member"}'
+    ann=$(admin /accounts/2/token -X POST | jq -r .token)
+    curl -H "Authorization: Bearer $ann" \
+      '127.0.0.1:8080/suggestions?latitude=52.06&longitude=1.15&radius_km=50&date=2027-05-10'
+
+## Routes
+Each takes a bearer token. A reviewer may do all that a member may, and an admin all that a reviewer
+may. A `?` marks what can be left out.
+
+| Who | Route | Takes |
+|-|-|-|
+| Member | `GET /suggestions` | `latitude`, `longitude`, `radius_km` (up to 500), `date?` (today in UTC), `max_sites?` (3, up to 10) |
+| | `POST /checklists` | `site_id`, `date`, `is_complete`, `outing_code?`, and `sightings`, each with `species_id`, `count?` and `note?` |
+| | `GET /checklists`, `GET` or `DELETE /checklists/:id` | |
+| | `PUT /checklists/:id/outing` | `outing_code` |
+| | `GET /life-list` | |
+| | `POST /life-list`, `DELETE /life-list/:species_id` | `species_ids`, for birds that are on no checklist |
+| | `GET /species`, `GET /sites` | `name?`, which is any part of one |
+| Reviewer | `GET /sightings` | `status?` (`pending`, or `accepted`, `confirmed` or `rejected`), `species_id?`, `site_id?` |
+| | `POST /sightings/:id/review` | `verdict` (`confirmed` or `rejected`), and `was?`, the status to replace (`pending`) |
+| | `POST /sites`, `PUT /sites/:id` | `name`, `latitude`, `longitude` |
+| Admin | `POST /species`, `PUT /species/:id` | `name`, `is_rare`, `is_protected` |
+| | `GET /accounts`, `POST /accounts` | `name`, `role` (`member`, `reviewer` or `admin`) |
+| | `PUT /accounts/:id/role`, `POST /accounts/:id/token` | `role`. A new token ends the last one |
+
+A list comes in pages: pass its `next` as `after`. To retry a write safely, send an `idempotency-key`
+header. To share an outing, one person gives the others their checklist's `outing_code`, which they
+send with their own checklists, or afterward.
+
+The answer to `GET /suggestions` has:
+- `suggestions`: the sites to visit, best first. `added_species` is how many new species a site is
+  expected to add to those before it. Each of its `species` has the `reports` and `outings` behind
+  its `rate` there, and the `added_chance` of missing it at the earlier sites and finding it here.
+- `expected_new_species`: the total for visiting all of them.
+- `missing_species`: each species that was reported within the radius in that season and isn't on
+  your list, with its counts and rate over all of the sites. The rate is null under 5 outings.
+- `sites`: every site within the radius, nearest first. One with under 5 outings is `unknown`, and
+  the others have the `expected_new_species` of a visit to that site alone.
+
+With a million checklists at 2,000 sites, a search took about 0.2 s for 50 km, and 2 s for all of
+them. The list of a member with 50,000 checklists adds about 2 s.
+
+## What's proved, and what's tested
+**Proved,** for whatever counts and list the planner is given:
+- It never picks a site with under 5 outings, or a site twice, and never names a bird on your list.
+- Each pick adds something, and by the planner's estimate no other known site would add more. It
+  only stops short of `max_sites` when none would add anything. That doesn't make the set the best
+  possible as a whole.
+- Each pick carries that site's own counts, for exactly the species there that you lack.
+- A rate, or a site's expected species, is null exactly when it would rest on under 5 outings.
+- A season is the 21 calendar days on each side of a given one, even over the new year.
+- A sighting starts as pending exactly when it's unusual, given what was found of its area's history.
+
+**Only tested:**
+- The counting, which is SQL: that only complete checklists and accepted or confirmed sightings
+  count, and that a shared outing counts once. It's compared with a plain model on generated actions.
+- That protected species make no difference to what a member is sent. How long a reply takes isn't
+  compared.
+- That the planner's estimate matches the textbook formula, and that the reply shows its results.
+- Distances, a date's calendar day, finding a member's list and an area's history, reviews and roles.
+- That members can't reach each other's records, and that racing or repeated writes stay correct.
+
+**Checked at run time:** the range of each input, and that no species has more reports than its site
+has outings. The database allows a member one checklist in an outing, and a species once on each.
