@@ -26,7 +26,8 @@ SPEC.md is a short brief, so these were decided here. The owner may want them ot
   any of its complete ones. Companions don't see each other's checklists, or gain each other's birds.
 - Checklists are one outing only if their members say so, by its code, and they have to agree on the
   site and the date. Two visits to a site on one day are two outings.
-- A checklist can't be edited, or taken out of an outing. Its member deletes it and sends another.
+- A checklist can't be edited, or taken out of an outing that it shares, even to join another (409).
+  Its member deletes it and sends another.
 - A complete checklist may have no birds. One with a pending or rejected sighting still counts, as if
   that species hadn't been reported.
 - A checklist's date has to have begun somewhere on Earth.

@@ -159,7 +159,8 @@ fn with_statuses(edit tx: Tx, sightings: [NewSighting], history: History) -> Lis
 data Joining is Json { outing_code: Uuid }
 data Membership is Row { id: Int, outing_id: Int }
 
-// This is for companions who each sent a checklist before they swapped a code.
+// This is for companions who each sent a checklist before they swapped a code. If the
+// checklist would leave a companion behind, a rule in database.stet refuses with 409.
 fn join_outing(member: SignedIn<Text>, edit tx: Tx, id: Int, joining: Joining) -> Checklist {
   summary = error.found(tx.find<Summary>(summaries(member), id))
   outing_id = outings.find_to_join(edit tx, joining.outing_code, summary.site_id, summary.date)

@@ -1,5 +1,6 @@
 // The tables. `stet test` checks every statement in the program against them.
 import server/db
+import server/db_rules
 import server/idempotency_sql
 
 pub type Migrations {}
@@ -92,6 +93,16 @@ pub Migrations is db.Schema {
           species_id bigint not null references species,
           primary key (member_id, species_id))
         """,
+    ),
+    // Companions who ended up in separate outings would be counted twice.
+    db_rules.on_update(
+      "companions_stay_together",
+      "checklist",
+      """
+        new.outing_id = old.outing_id
+          or not exists (select 1 from checklist companion where companion.outing_id = old.outing_id)
+        """,
+      message: "That checklist is in a shared outing already. Give the others its code.",
     ),
   ]
 }

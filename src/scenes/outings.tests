@@ -61,3 +61,40 @@ test "two members who join each other at once end up in one outing" {
     expect count_outings() == 1
   })
 }
+
+test "a checklist can't leave its companions for another outing" {
+  with_server(() => {
+    (ann, bo, cy) = (add_member("ann"), add_member("bo"), add_member("cy"))
+    site_id = add_site("Marsh")
+    together = submit(ann, Visit { site_id }).text_at("outing_code")
+    _ = submit(bo, Visit { site_id, outing_code: together })
+    apart = submit(cy, Visit { site_id }).text_at("outing_code")
+
+    for (member, id) in [(ann, 1), (bo, 2)] {
+      refusal = join(member, id, apart)
+      expect refusal.status() == 409 and refusal.contains("in a shared outing already")
+      expect member.get("/checklists/{id}").text_at("outing_code") == together
+    }
+
+    // Once its companion has gone, it leaves nobody behind.
+    expect bo.delete("/checklists/2").status() == 204
+    expect join(ann, 1, apart).text_at("outing_code") == apart
+    expect count_outings() == 1
+  })
+}
+
+test "a member who leaves as a companion arrives doesn't leave them behind" {
+  with_server(() => {
+    (ann, bo, cy) = (add_member("ann"), add_member("bo"), add_member("cy"))
+    site_id = add_site("Marsh")
+    codes = [ann, bo, cy].map(member => submit(member, Visit { site_id }).text_at("outing_code"))
+    statuses = simulate(only: [], () => tasks.map_index(2, i => {
+      if i == 0 { join(ann, 1, codes[2]).status() } else { join(bo, 2, codes[0]).status() }
+    }))
+
+    // Either Ann's outing was gone when Bo came, or she had to stay in it.
+    expect statuses == [200, 400] or statuses == [409, 200]
+    companion = if statuses[0] == 200 { cy.get("/checklists/3") } else { bo.get("/checklists/2") }
+    expect ann.get("/checklists/1").text_at("outing_code") == companion.text_at("outing_code")
+  })
+}
