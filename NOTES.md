@@ -9,6 +9,8 @@ SPEC.md is a short brief, so these were decided here. The owner may want them ot
 - **Who isn't an ordinary member?** Reviewers and admins. Their suggestions include protected species.
 - **Does a complete checklist count if its only bird is protected?** Yes, exactly as an empty one
   does. Leaving it out would change the counts that members see, and so give the bird away.
+- **How do we know that a reviewer wasn't there?** They have no checklist in that outing. One who
+  never sends theirs, or deletes it, is taken to have been elsewhere.
 - **How do people join?** An admin adds each account and hands out its token. There's no sign-up.
 
 ## Rules that must always hold
@@ -34,7 +36,8 @@ SPEC.md is a short brief, so these were decided here. The owner may want them ot
 - A member's list has every species on their checklists, complete or not, unless the sighting was
   rejected. Removing a species only undoes adding it by hand.
 - Whether a sighting is unusual is decided when it's sent. Protection applies to old sightings too.
-- A reviewer may overrule any status, but not on an outing that they have a checklist in.
+- A reviewer may overrule any status, but not on an outing that they have a checklist in. If their
+  checklist and the sighting come to share an outing later, the sighting goes back to pending.
 - Seasons go by a leap year's calendar, so February 29 is one of the 21 days in every year.
 - The radius is as the crow flies. Distance doesn't affect a site's rank, except to break a tie.
 - The rates for the whole radius include the outings at unknown sites.

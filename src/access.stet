@@ -184,6 +184,18 @@ pub fn empty_outings() -> sql.Writable<Outings, sql.Everyone> {
   Outings.rows().where("not exists (select 1 from {in_use} used where used.outing_id = outing.id)")
 }
 
+data Attendance is Row { id: Int, member_id: Int, outing_id: Int }
+
+// The sightings on an outing whose verdict came from someone who has a checklist in it. There are
+// none at any commit, so only a transaction that has just added to that outing can reach any.
+pub fn judged_by_companions(outing_id: Int) -> sql.Writable<Sightings, sql.Everyone> {
+  party = Checklists.whole().any_owner_read<Attendance>("outing_id = {outing_id}")
+  Sightings.whole(Checklists.whole()).shared().where("""
+    checklist_id in (select id from {party} reported)
+      and reviewer_id in (select member_id from {party} companion)
+    """)
+}
+
 // ## What rates are made of
 // These are everyone's rows, without the columns that say whose they are. package.stet lets only
 // rates.stet use them.

@@ -114,6 +114,7 @@ fn submit(user: MaybeStaff<Text>, edit tx: Tx, submission: Submission) -> Create
     values ({outing_id}, {new.is_complete}) returning id
     """))
   _ = tx.insert_all(access.own_sightings(member).under_parent(id), sightings)
+  if new.outing_code is not none { outings.withdraw_companions_verdicts(edit tx, outing_id) }
   Created(show_checklist(member, edit tx, id))
 }
 
@@ -167,6 +168,7 @@ fn join_outing(member: SignedIn<Text>, edit tx: Tx, id: Int, joining: Joining) -
 
   before = row.required(tx.find<Membership>(access.own_checklists(member), id))
   tx.save(access.own_checklists(member), before, Membership { id, outing_id })
+  outings.withdraw_companions_verdicts(edit tx, outing_id)
   outings.delete_if_empty(edit tx, before.outing_id)
   show_checklist(member, edit tx, id)
 }

@@ -104,5 +104,23 @@ pub Migrations is db.Schema {
         """,
       message: "That checklist is in a shared outing already. Give the others its code.",
     ),
+    // Before the next rule, a reviewer could join an outing after giving a verdict on it.
+    db.step(
+      "withdraw_companions_verdicts",
+      """
+        update sighting set status = 'pending', reviewer_id = null
+        from checklist reported join checklist companion using (outing_id)
+        where reported.id = sighting.checklist_id and companion.member_id = sighting.reviewer_id
+        """,
+    ),
+    db_rules.always(
+      "no_verdict_from_a_companion",
+      "checklist",
+      """
+        not exists (
+          select 1 from checklist reported join sighting on sighting.checklist_id = reported.id
+          where reported.outing_id = checklist.outing_id and sighting.reviewer_id = checklist.member_id)
+        """,
+    ),
   ]
 }

@@ -31,6 +31,13 @@ pub fn find_to_join(edit tx: Tx, code: Uuid, site_id: Int, date: Date) -> Int {
   outing.id
 }
 
+// Call this after adding a checklist to an outing. If that shows a sighting's reviewer to have been
+// there, the sighting waits for another. Refusing the checklist would leave the verdict standing,
+// and could tell a former reviewer that a protected sighting is still there.
+pub fn withdraw_companions_verdicts(edit tx: Tx, id: Int) {
+  tx.execute("update {access.judged_by_companions(id)} set status = 'pending', reviewer_id = null")
+}
+
 pub fn delete_if_empty(edit tx: Tx, id: Int) {
   tx.execute("delete from {access.empty_outings()} where id = {id}")
 }

@@ -2,8 +2,8 @@ import keys { KeyChecks }
 import tasks
 import server/scenarios { TestClient }
 import ./helpers {
-  Visit, add_member, add_reviewer, add_site, add_species, admin, review, submit, submit_many,
-  test_keys, with_server,
+  Visit, add_member, add_reviewer, add_site, add_species, admin, join, review, submit, submit_many,
+  suggestions, try_submit, test_keys, with_server,
 }
 
 with scenarios
@@ -44,6 +44,60 @@ test "nobody reviews a sighting from an outing that they were on" {
     _ = submit(sam, Visit { site_id, outing_code: sent.text_at("outing_code") })
     for client in [rae, sam] { expect review(client, 1, "confirmed").contains("own_outing") }
     expect review(admin(), 1, "confirmed").status() == 204
+  })
+}
+
+fn status_of(member: TestClient, checklist_id: Int, at: Int = 0) -> Text {
+  member.get("/checklists/{checklist_id}").text_at("sightings.{at}.status")
+}
+
+type Meeting = reviewer_sends_with_code | reviewer_joins | member_joins
+
+test "a verdict is withdrawn when its reviewer turns out to have been there" {
+  meeting = each(Meeting.all)
+  with_server(() => {
+    (ann, rae, site_id) = (add_member("ann"), add_reviewer("rae"), add_site("Marsh"))
+    species = ["Hoopoe", "Roller", "Wryneck"].map(name => add_species(name, is_rare: true))
+    anns_code = submit(ann, Visit { site_id, species }).text_at("outing_code")
+    _ = submit(ann, Visit { site_id, species: [species[0]] })
+    verdicts = [(rae, "confirmed"), (rae, "rejected"), (admin(), "confirmed"), (rae, "confirmed")]
+    for at, (reviewer, verdict) in verdicts {
+      expect review(reviewer, at + 1, verdict).status() == 204
+    }
+
+    expect suggestions(admin()).int_at("missing_species.0.reports") == 2
+    match meeting {
+      :reviewer_sends_with_code => _ = submit(rae, Visit { site_id, outing_code: anns_code })
+      :reviewer_joins =>
+        expect join(rae, submit(rae, Visit { site_id }).int_at("id"), anns_code).status() == 200
+      :member_joins => {
+        joined = join(ann, 1, submit(rae, Visit { site_id }).text_at("outing_code"))
+        expect joined.text_at("sightings.0.status") == "pending"
+      }
+    }
+
+    // Another reviewer's verdict stands, and so does Rae's on another outing.
+    expect [0, 1, 2].map(at => status_of(ann, 1, at)).join(" ") == "pending pending confirmed"
+    expect status_of(ann, 2) == "confirmed"
+    expect suggestions(admin()).int_at("missing_species.0.reports") == 1
+
+    expect review(rae, 1, "confirmed").contains("own_outing")
+    expect review(admin(), 1, "confirmed").status() == 204
+    expect suggestions(admin()).int_at("missing_species.0.reports") == 2
+  })
+}
+
+test "a reviewer who confirms and joins at once leaves no verdict" {
+  with_server(() => {
+    (ann, rae, site_id) = (add_member("ann"), add_reviewer("rae"), add_site("Marsh"))
+    sent = submit(ann, Visit { site_id, species: [add_species("Hoopoe", is_rare: true)] })
+    along = Visit { site_id, outing_code: sent.text_at("outing_code") }
+    statuses = simulate(only: [], () => tasks.map_index(2, i => {
+      if i == 0 { review(rae, 1, "confirmed").status() } else { try_submit(rae, along).status() }
+    }))
+
+    expect statuses == [204, 201] or statuses == [403, 201]
+    expect status_of(ann, 1) == "pending"
   })
 }
 
