@@ -122,5 +122,26 @@ pub Migrations is db.Schema {
           where reported.outing_id = checklist.outing_id and sighting.reviewer_id = checklist.member_id)
         """,
     ),
+    // What was counted or reviewed stays what its member sent.
+    db_rules.on_update("outing_is_final", "outing", "false"),
+    db_rules.on_update(
+      "checklist_stays_as_sent",
+      "checklist",
+      "new.member_id = old.member_id and new.is_complete = old.is_complete",
+    ),
+    db_rules.on_update(
+      "sighting_stays_as_sent",
+      "sighting",
+      """
+        (new.checklist_id, new.species_id, new.count, new.note)
+          is not distinct from (old.checklist_id, old.species_id, old.count, old.note)
+        """,
+    ),
+    // An accepted sighting counts with no verdict, so a sighting can only begin that way.
+    db_rules.on_update(
+      "review_is_never_skipped",
+      "sighting",
+      "new.status <> 'accepted' or old.status = 'accepted'",
+    ),
   ]
 }

@@ -56,6 +56,23 @@ test "the database refuses a verdict from a companion, whichever came first" {
   })
 }
 
+test "the database refuses to change what was sent, or to skip a review" {
+  with_rows(() => {
+    expect breaks("outing_is_final", "update outing set site_id = 2")
+    expect breaks("outing_is_final", "update outing set date = '2027-01-02', calendar_day = 2")
+    expect breaks("checklist_stays_as_sent", "update checklist set is_complete = false")
+    expect breaks("checklist_stays_as_sent", "update checklist set member_id = 1 where id = 1")
+    expect breaks("sighting_stays_as_sent", "update sighting set checklist_id = 2")
+    expect breaks("sighting_stays_as_sent", "update sighting set species_id = 2")
+    expect breaks("sighting_stays_as_sent", "update sighting set count = 2")
+    expect breaks("sighting_stays_as_sent", "update sighting set note = 'Two of them'")
+    expect breaks(
+      "review_is_never_skipped",
+      "update sighting set status = 'accepted', reviewer_id = null",
+    )
+  })
+}
+
 test "an upgrade withdraws the verdicts that companions have already given" {
   by_companion: Sql = """
     insert into sighting (checklist_id, species_id, status, reviewer_id) values (1, 2, 'confirmed', 3)
