@@ -5,21 +5,10 @@
 // before it, so a bird that an earlier site all but promises is worth little at a later one. Each
 // round takes the site with the greatest gain. That's quick, and easy to explain, though another
 // set of sites can now and then do better as a whole.
-
-// With fewer complete outings than this, a rate is unknown.
-pub const min_outings = 5
+import ./counts { Counts, Tally }
 
 // Chances and gains are in billionths, so that their sums don't depend on the order.
 pub const certain = 1_000_000_000
-
-// `reports` is how many complete outings reported the species.
-pub data Tally { species_id: Int, reports: Int }
-
-// A site's counts for one season, with a tally for each species that was reported.
-pub data Counts { outings: Size, tallies: List<Tally> }
-  where tallies.all(tally => 1 <= tally.reports <= outings)
-
-pub fn Counts.is_known(self) -> Bool { @outings >= min_outings }
 
 // A species to look for at a stop. `added_chance` is that of missing it at every earlier stop, and
 // then finding it here.
@@ -123,23 +112,4 @@ pub fn gain_alone(sites: [Counts], at: Int, seen: Set<Int>) -> Int? {
   claim (result is none) == (sites[at].outings < 5)
 
   if sites[at].is_known() { stop_at(sites, at, seen, Map()).gain() } else { none }
-}
-
-// Adds up the sites' counts of the species that aren't yet `seen`.
-pub fn pool(sites: [Counts], seen: Set<Int>) -> Counts {
-  claim every tally in result.tallies { not seen.has(tally.species_id) }
-
-  var reports = Map<Int, Int>()
-  for site in sites {
-    for tally in site.tallies {
-      if not seen.has(tally.species_id) {
-        reports.get_or_insert(tally.species_id, 0) += tally.reports
-      }
-    }
-  }
-
-  Counts {
-    outings: sites.sum(site => site.outings),
-    tallies: reports.map((species_id, n) => Tally { species_id, reports: n }),
-  }
 }

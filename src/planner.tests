@@ -1,15 +1,11 @@
-// A site whose species are numbered from 0.
-fn counts(outings: Size, reports: [Int]) -> Counts {
-  tallies = List.filled_by(reports.size, i => Tally { species_id: i, reports: reports[i] })
-  Counts { outings, tallies: tallies.filter(tally => tally.reports > 0) }
-}
+import ./counts { site_with }
 
 fn route(sites: [Counts], seen: [Int] = [], most: Size = 3) -> List<Int> {
   plan(sites, Set.of(seen), most).map(stop => stop.at)
 }
 
 test "a poorer site with other birds beats a second rich one with the same birds" {
-  sites = [counts(10, [9, 9, 0]), counts(10, [8, 8, 0]), counts(10, [0, 0, 5])]
+  sites = [site_with(10, [9, 9, 0]), site_with(10, [8, 8, 0]), site_with(10, [0, 0, 5])]
   stops = plan(sites, Set(), 3)
   expect stops.map(stop => (stop.at, stop.gain()))
     == [(0, 1_800_000_000), (2, 500_000_000), (1, 160_000_000)]
@@ -18,8 +14,8 @@ test "a poorer site with other birds beats a second rich one with the same birds
 }
 
 test "a site with too few outings, or nothing to add, is left out" {
-  expect route([counts(4, [4, 4]), counts(5, [1])]) == [1]
-  expect route([counts(5, [5]), counts(5, [5]), counts(9, [])]) == [0]
+  expect route([site_with(4, [4, 4]), site_with(5, [1])]) == [1]
+  expect route([site_with(5, [5]), site_with(5, [5]), site_with(9, [])]) == [0]
   expect route([]).is_empty()
 }
 
@@ -28,7 +24,7 @@ data Drawn { reports: [Few; 4], spare_outings: Few }
 
 fn Drawn.counts(self) -> Counts {
   reports = @reports.map(n => Int(n))
-  counts((reports.max() else 0) + @spare_outings, reports)
+  site_with((reports.max() else 0) + @spare_outings, reports)
 }
 
 // The textbook formula: each species is found unless every site misses it.
@@ -67,9 +63,4 @@ test "each stop adds what the formula says, and no known site adds more" (
     visited.push(sites[stops[turn].at])
     expect (expected_species(visited, seen) - before - gain).abs() < 1e-7
   }
-}
-
-test "pooling adds up every site, even an unknown one" {
-  pooled = pool([counts(10, [9, 2, 0]), counts(2, [1, 1, 2])], Set.of([0]))
-  expect pooled == counts(12, [0, 3, 2])
 }

@@ -5,8 +5,8 @@ import server/db { Tx }
 import server/http { MaybeStaff }
 import server/row
 import ./access { DatedOuting, Site }
+import ./counts { Counts, Tally }
 import ./geo { Point }
-import ./planner { Counts, Tally }
 import ./season
 import ./unusual { History }
 
@@ -32,7 +32,9 @@ data SiteOutings is Row { site_id: Int, outings: Size }
 data SiteReports is Row { site_id: Int, species_ids: List<Int>, reports: List<Int> }
 
 fn SiteReports.tallies(self) -> List<Tally> {
-  List.filled_by(@reports.size, i => Tally { species_id: @species_ids[i], reports: @reports[i] })
+  List
+    .filled_by(@reports.size, i => Tally { species_id: @species_ids[i], reports: @reports[i] })
+    .sorted_by(tally => tally.species_id)
 }
 
 // Returns each site's counts, in the order given. An outing counts if it has a complete checklist,

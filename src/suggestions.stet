@@ -8,9 +8,10 @@ import server/http { MaybeStaff }
 import server/slots
 import server/verbs { Verbs }
 import ./access { Species }
+import ./counts { Counts, Tally, pool }
 import ./geo { Latitude, Longitude, Point }
 import ./life_list
-import ./planner { Counts, Stop, Tally }
+import ./planner { Stop }
 import ./rates { NearbySite }
 
 pub fn add_routes(edit router: http.Router<Text>) { router.read("GET /suggestions", suggest) }
@@ -113,7 +114,7 @@ fn reported_species(edit tx: Tx, counts: [Counts]) -> Map<Int, Species> {
 fn advise(facts: Facts, max_sites: StopCount) -> Advice {
   Facts { date, nearby, counts, seen, catalog } = facts
   stops = planner.plan(counts, seen, max_sites)
-  missing = planner.pool(counts, seen)
+  missing = pool(counts, seen)
   Advice {
     date,
     expected_new_species: from_billionths(stops.sum(stop => stop.gain())),
