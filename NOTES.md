@@ -40,6 +40,7 @@ SPEC.md is a short brief, so these were decided here. The owner may want them ot
   checklist and the sighting come to share an outing later, the sighting goes back to pending.
 - Seasons go by a leap year's calendar, so February 29 is one of the 21 days in every year.
 - The radius is as the crow flies. Distance doesn't affect a site's rank, except to break a tie.
+  That takes gains that are exactly equal. At equal distances too, the site that was added first wins.
 - The rates for the whole radius include the outings at unknown sites.
 - A member may keep 50,000 checklists, each of up to 1,000 species. Requests that arrive together may
   go slightly past the first of those.

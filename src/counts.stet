@@ -17,6 +17,13 @@ pub spec fn reports_in(tallies: [Tally], species_id: Int) -> Int {
   tallies.sum(tally => if tally.species_id == species_id { tally.reports } else { 0 })
 }
 
+pub fn Counts.reports(self, species_id: Int) -> Int {
+  claim result == reports_in(@tallies, species_id)
+
+  at = @tallies.partition_point(tally => tally.species_id < species_id)
+  if @tallies.get(at) is some(tally) and tally.species_id == species_id { tally.reports } else { 0 }
+}
+
 // Adds up the sites' counts of the species that aren't yet `seen`.
 pub fn pool(sites: [Counts], seen: Set<Int>) -> Counts {
   claim result.outings == sites.sum(site => site.outings)

@@ -7,7 +7,7 @@ fn route(sites: [Counts], seen: [Int] = [], most: Size = 3) -> List<Int> {
 test "a poorer site with other birds beats a second rich one with the same birds" {
   sites = [site_with(10, [9, 9, 0]), site_with(10, [8, 8, 0]), site_with(10, [0, 0, 5])]
   stops = plan(sites, Set(), 3)
-  expect stops.map(stop => (stop.at, stop.gain()))
+  expect stops.map(stop => (stop.at, stop.gain))
     == [(0, 1_800_000_000), (2, 500_000_000), (1, 160_000_000)]
   expect route(sites, most: 1) == [0]
   expect route(sites, seen: [0, 1]) == [2]
@@ -17,6 +17,24 @@ test "a site with too few outings, or nothing to add, is left out" {
   expect route([site_with(4, [4, 4]), site_with(5, [1])]) == [1]
   expect route([site_with(5, [5]), site_with(5, [5]), site_with(9, [])]) == [0]
   expect route([]).is_empty()
+}
+
+test "of sites that tie the first is taken, however their gains are made up" {
+  (two_birds, one_bird) = (site_with(6, [1, 1, 0]), site_with(6, [0, 0, 2]))
+  expect route([two_birds, one_bird], most: 1) == [0]
+  expect route([one_bird, two_birds], most: 1) == [0]
+
+  // After the rich site, each of the others adds 1/3: one as 2/3 of 1/2, and one as 2/6.
+  rich = site_with(6, [2, 0, 6])
+  (same_bird, other_bird) = (site_with(6, [3]), site_with(6, [0, 2]))
+  expect route([same_bird, other_bird, rich]) == [2, 0, 1]
+  expect route([other_bird, same_bird, rich]) == [2, 0, 1]
+}
+
+test "a lead of under a billionth is no tie, even at the tenth of some very busy sites" {
+  var sites = List.filled_by(9, _ => site_with(1_000_003, [900_000]))
+  sites += [site_with(1_000_001, [500_000]), site_with(1_000_003, [500_001])]
+  expect route(sites, most: 10) == [0, 1, 2, 3, 4, 5, 6, 7, 8, 10]
 }
 
 type Few = Int where 0 <= it <= 4
@@ -53,7 +71,7 @@ test "each stop adds what the formula says, and no known site adds more" (
   var visited = List<Counts>()
   for turn in 0..3 {
     before = expected_species(visited, seen)
-    gain = if turn < stops.size { F64(stops[turn].gain()) / 1e9 } else { 0.0 }
+    gain = if turn < stops.size { F64(stops[turn].gain) / 1e9 } else { 0.0 }
     for at, site in sites {
       if site.outings < 5 or stops[..turn].any(stop => stop.at == at) { continue }
       expect expected_species(visited + [site], seen) - before < gain + 1e-7

@@ -11,6 +11,7 @@ import ./access { Species }
 import ./counts { Counts, Tally, pool }
 import ./geo { Latitude, Longitude, Point }
 import ./life_list
+import ./odds
 import ./planner { Stop }
 import ./rates { NearbySite }
 
@@ -117,13 +118,13 @@ fn advise(facts: Facts, max_sites: StopCount) -> Advice {
   missing = pool(counts, seen)
   Advice {
     date,
-    expected_new_species: from_billionths(stops.sum(stop => stop.gain())),
+    expected_new_species: from_billionths(stops.sum(stop => stop.gain)),
     suggestions: stops.map(stop => describe_stop(stop, nearby[stop.at], counts[stop.at], catalog)),
     missing_species: missing.tallies
       .sorted_by(tally => (-tally.reports, tally.species_id))
       .map(tally => describe_tally(tally, missing, catalog)),
     sites: List.filled_by(nearby.size, at => {
-      summarize(nearby[at], counts[at], planner.gain_alone(counts, at, seen))
+      summarize(nearby[at], counts[at], planner.gain_alone(counts[at], seen))
     }),
   }
 }
@@ -139,7 +140,7 @@ fn describe_stop(
     name: nearby.site.name,
     distance_km: rounded(nearby.distance_km, 1),
     outings: counts.outings,
-    added_species: from_billionths(stop.gain()),
+    added_species: from_billionths(stop.gain),
     species: stop.prospects
       .sorted_by(prospect => (-prospect.added_chance, prospect.tally.species_id))
       .map(prospect => Prospect {
@@ -174,7 +175,7 @@ fn summarize(nearby: NearbySite, counts: Counts, gain: Int?) -> SiteSummary {
   }
 }
 
-fn from_billionths(n: Int) -> F64 { rounded(F64(n) / F64(planner.certain), 4) }
+fn from_billionths(n: Int) -> F64 { rounded(F64(n) / F64(odds.certain), 4) }
 
 fn rounded(x: F64, places: Int) -> F64 {
   scale = F64(10.pow(places))

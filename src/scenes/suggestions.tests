@@ -58,6 +58,26 @@ test "suggestions complement one another, and show their counts" {
   })
 }
 
+test "a tie goes to the nearer site" {
+  with_server(() => {
+    (ann, bo) = (add_member("ann"), add_member("bo"))
+    (wren, teal, jay) = (add_species("Wren"), add_species("Teal"), add_species("Jay"))
+    (north, south) = (add_site("North", 52.2), add_site("South", 51.9))
+    submit_many(bo, 1, Visit { site_id: south, species: [wren, teal] })
+    submit_many(bo, 5, Visit { site_id: south })
+    submit_many(bo, 2, Visit { site_id: north, species: [jay] })
+    submit_many(bo, 4, Visit { site_id: north })
+
+    for (latitude, nearer) in [(52.0, "South"), (52.1, "North")] {
+      advice = ann.get("/suggestions?latitude={latitude}&longitude=1&radius_km=50&max_sites=1")
+      expect advice.text_at("suggestions.0.name") == nearer
+      for at in 0..2 {
+        expect advice.json_at("sites.{at}.expected_new_species") == "0.3333"
+      }
+    }
+  })
+}
+
 test "only complete checklists count, and a shared outing counts once" {
   with_server(() => {
     (ann, bo, cy, di) = (add_member("ann"), add_member("bo"), add_member("cy"), add_member("di"))
