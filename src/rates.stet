@@ -12,8 +12,19 @@ import ./unusual { History }
 
 pub data NearbySite { site: Site, distance_km: F64 }
 
+pub spec fn is_nearest_first(sites: [NearbySite]) -> Bool {
+  every later in 0..sites.size {
+    every at in 0..later { sites[at].distance_km <= sites[later].distance_km }
+  }
+}
+
 // Returns the sites within the radius, nearest first.
 pub fn sites_near(edit tx: Tx, center: Point, radius_km: F64) -> List<NearbySite> {
+  claim if succeeds { is_nearest_first(result) }
+  claim if succeeds {
+    every nearby in result { nearby.distance_km <= radius_km }
+  }
+
   (south, north) = geo.latitude_band(center, radius_km)
   tx.all<Site>("select * from {access.sites()} where latitude between {south} and {north}")
     .map(site => NearbySite { site, distance_km: geo.distance_km(center, site.point()) })

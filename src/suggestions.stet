@@ -7,7 +7,7 @@ import server/db { Tx }
 import server/http { MaybeStaff }
 import server/slots
 import server/verbs { Verbs }
-import ./access { Species }
+import ./access { Site, Species }
 import ./counts { Counts, Tally, pool }
 import ./geo { Latitude, Longitude, Point }
 import ./life_list
@@ -94,9 +94,12 @@ data Facts {
   counts: List<Counts>,
   seen: Set<Int>,
   catalog: Map<Int, Species>,
-}
+} where counts.size == nearby.size
 
 fn gather(edit tx: Tx, user: MaybeStaff<Text>, trip: Trip) -> Facts {
+  // The planner gives a tie to the site that's listed first.
+  claim if succeeds { rates.is_nearest_first(result.nearby) }
+
   date = trip.date else time.date(Clock.now())
   center = Point { latitude: trip.latitude, longitude: trip.longitude }
   nearby = rates.sites_near(edit tx, center, trip.radius_km)
@@ -112,14 +115,90 @@ fn reported_species(edit tx: Tx, counts: [Counts]) -> Map<Int, Species> {
   Map.of(found, species => (species.id.value, species))
 }
 
+// ## What the reply has to show, for claims
+
+spec fn shows_tally(shown: SpeciesRate, tally: Tally, outings: Int) -> Bool {
+  shown.species_id == tally.species_id
+    and shown.reports == tally.reports
+    and shown.outings == outings
+    and match shown.rate {
+      some(rate) =>
+        outings >= 5 and identical(rate, to_four_places(F64(tally.reports) / F64(outings)))
+      none => outings < 5
+    }
+}
+
+spec fn shows_prospect(shown: Prospect, prospect: planner.Prospect, outings: Int) -> Bool {
+  shows_tally(shown.rate.value, prospect.tally, outings)
+    and identical(shown.added_chance, from_billionths(prospect.added_chance))
+}
+
+spec fn shows_stop(shown: Suggestion, stop: Stop, site: Site) -> Bool {
+  shown.site_id == site.id.value
+    and shown.name == site.name
+    and shown.outings == stop.site.outings
+    and identical(shown.added_species, from_billionths(stop.gain))
+    and shown.species.size == stop.prospects.size
+    and (every line in shown.species {
+      any prospect in stop.prospects { shows_prospect(line, prospect, stop.site.outings) }
+    })
+    and every prospect in stop.prospects {
+      any line in shown.species { shows_prospect(line, prospect, stop.site.outings) }
+    }
+}
+
+spec fn shows_totals(shown: [SpeciesRate], totals: Counts) -> Bool {
+  shown.size == totals.tallies.size
+    and (every line in shown {
+      any tally in totals.tallies { shows_tally(line, tally, totals.outings) }
+    })
+    and every tally in totals.tallies {
+      any line in shown { shows_tally(line, tally, totals.outings) }
+    }
+}
+
+spec fn shows_site(shown: SiteSummary, site: Site, counts: Counts, gain: Int?) -> Bool {
+  shown.site_id == site.id.value
+    and shown.name == site.name
+    and shown.outings == counts.outings
+    and (shown.status == :unknown) == (counts.outings < 5)
+    and match gain {
+      some(billionths) => identical(shown.expected_new_species, some(from_billionths(billionths)))
+      none => shown.expected_new_species is none
+    }
+}
+
+// ## The reply
+
 fn advise(facts: Facts, max_sites: StopCount) -> Advice {
+  spec planned = planner.plan(facts.counts, facts.seen, max_sites)
+  claim result.suggestions.size == planned.size and every turn, stop in planned {
+    shows_stop(result.suggestions[turn], stop, facts.nearby[stop.at].site)
+  }
+
+  claim identical(result.expected_new_species, from_billionths(planned.sum(stop => stop.gain)))
+  claim shows_totals(result.missing_species, pool(facts.counts, facts.seen))
+  claim result.sites.size == facts.nearby.size and every at, shown in result.sites {
+    gain = planner.gain_alone(facts.counts[at], facts.seen)
+    shows_site(shown, facts.nearby[at].site, facts.counts[at], gain)
+  }
+
+  // Nothing in the reply names a bird that's on the list, or sends anyone to an unknown site.
+  claim every line in result.missing_species { not facts.seen.has(line.species_id) }
+  claim every suggestion in result.suggestions {
+    suggestion.outings >= 5
+      and every line in suggestion.species { not facts.seen.has(line.rate.value.species_id) }
+  }
+
+  claim every site in result.sites { (site.expected_new_species is none) == (site.outings < 5) }
+
   Facts { date, nearby, counts, seen, catalog } = facts
   stops = planner.plan(counts, seen, max_sites)
   missing = pool(counts, seen)
   Advice {
     date,
     expected_new_species: from_billionths(stops.sum(stop => stop.gain)),
-    suggestions: stops.map(stop => describe_stop(stop, nearby[stop.at], counts[stop.at], catalog)),
+    suggestions: stops.map(stop => describe_stop(stop, nearby[stop.at], catalog)),
     missing_species: missing.tallies
       .sorted_by(tally => (-tally.reports, tally.species_id))
       .map(tally => describe_tally(tally, missing, catalog)),
@@ -129,22 +208,19 @@ fn advise(facts: Facts, max_sites: StopCount) -> Advice {
   }
 }
 
-fn describe_stop(
-  stop: Stop,
-  nearby: NearbySite,
-  counts: Counts,
-  catalog: Map<Int, Species>,
-) -> Suggestion {
+fn describe_stop(stop: Stop, nearby: NearbySite, catalog: Map<Int, Species>) -> Suggestion {
+  claim shows_stop(result, stop, nearby.site)
+
   Suggestion {
     site_id: nearby.site.id.value,
     name: nearby.site.name,
-    distance_km: rounded(nearby.distance_km, 1),
-    outings: counts.outings,
+    distance_km: to_one_place(nearby.distance_km),
+    outings: stop.site.outings,
     added_species: from_billionths(stop.gain),
     species: stop.prospects
       .sorted_by(prospect => (-prospect.added_chance, prospect.tally.species_id))
       .map(prospect => Prospect {
-        rate: format.Flat(describe_tally(prospect.tally, counts, catalog)),
+        rate: format.Flat(describe_tally(prospect.tally, stop.site, catalog)),
         added_chance: from_billionths(prospect.added_chance),
       }),
   }
@@ -152,6 +228,7 @@ fn describe_stop(
 
 fn describe_tally(tally: Tally, among: Counts, catalog: Map<Int, Species>) -> SpeciesRate {
   claim (result.rate is none) == (among.outings < 5)
+  claim shows_tally(result, tally, among.outings)
 
   species = catalog.get(tally.species_id) else panic("a sighting's species is in the same snapshot")
   SpeciesRate {
@@ -160,7 +237,11 @@ fn describe_tally(tally: Tally, among: Counts, catalog: Map<Int, Species>) -> Sp
     is_protected: species.is_protected,
     reports: tally.reports,
     outings: among.outings,
-    rate: if among.is_known() { rounded(F64(tally.reports) / F64(among.outings), 4) } else { none },
+    rate: if among.is_known() {
+      to_four_places(F64(tally.reports) / F64(among.outings))
+    } else {
+      none
+    },
   }
 }
 
@@ -168,16 +249,23 @@ fn summarize(nearby: NearbySite, counts: Counts, gain: Int?) -> SiteSummary {
   SiteSummary {
     site_id: nearby.site.id.value,
     name: nearby.site.name,
-    distance_km: rounded(nearby.distance_km, 1),
+    distance_km: to_one_place(nearby.distance_km),
     outings: counts.outings,
     status: if counts.is_known() { :known } else { :unknown },
     expected_new_species: gain.map(billionths => from_billionths(billionths)),
   }
 }
 
-fn from_billionths(n: Int) -> F64 { rounded(F64(n) / F64(odds.certain), 4) }
+fn from_billionths(n: Int) -> F64 {
+  claim if 0 <= n <= 100_000_000_000_000 { (result - F64(n) / 1e9).abs() <= 0.00005001 }
 
-fn rounded(x: F64, places: Int) -> F64 {
-  scale = F64(10.pow(places))
-  (x * scale).round() / scale
+  to_four_places(F64(n) / F64(odds.certain))
 }
+
+fn to_four_places(x: F64) -> F64 {
+  claim if 0.0 <= x <= 1e6 { (result - x).abs() <= 0.00005001 }
+
+  (x * 10_000.0).round() / 10_000.0
+}
+
+fn to_one_place(x: F64) -> F64 { (x * 10.0).round() / 10.0 }
