@@ -1,52 +1,46 @@
 // Runs generated actions on the server and on a plain model, which calls none of the server's code,
-// and compares the counts after each one.
+// and compares their answers after each one.
+import json { Json }
 import keys { KeyChecks }
-import server/scenarios { Reply, TestClient }
-import ./helpers {
-  Visit, add_member, add_reviewer, add_site, add_species, admin, join, review, species_body, submit,
-  suggestions, test_keys, with_server,
-}
+import server/scenarios { Reply }
+import ./club { Action, Bird, Call, Club, Day, Number, Person, Place, Sent, found_club }
+import ./helpers { admin, suggestions, test_keys, with_server }
 
 with scenarios
 with Keys, KeyChecks = test_keys()
 
-// Each case's id on the server is its position plus one. Only the hoopoe is rare.
-type Bird = wren | hoopoe | owl
-type Place = marsh | wood | out_of_reach
-type Person = ann | bo | cy
+// ## What's stored
 
-table Day   | date: Str    | is_in_season: Bool {
-  today     | "2027-03-01" | true
-  years_ago | "2020-03-20" | true
-  summer    | "2026-07-01" | false
+type Status = accepted | pending | confirmed(by: Person) | rejected(by: Person)
+
+// An outing goes by the number of the checklist that began it.
+data Kept { number: Number, outing: Number, sent: Sent, statuses: Map<Bird, Status> }
+
+data Model {
+  kept: List<Kept> = [],
+  taken: Int = 0,
+  is_owl_protected: Bool = true,
+  reviewers: Map<Person, Bool> = Map.of_pairs([(Person.rae, true), (Person.sam, true)]),
+  by_hand: Set<(Person, Bird)> = Set(),
 }
 
-data Sent { by: Person, place: Place, day: Day, is_complete: Bool, birds: Set<Bird> }
+fn Model.is_reviewer(self, person: Person) -> Bool { @reviewers.get(person) else false }
 
-type Action =
-  | send(Sent)
-  | send_with_last(Person, Bool, Set<Bird>)
-  | delete_last
-  | judge_oldest(Bool)
-  | protect_owl(Bool)
-  | list_by_hand(Bird)
+fn Model.checklist(self, number: Number) -> edit Kept {
+  @kept.first_where(kept => kept.number == number) else panic("the club only picks kept checklists")
+}
 
-// With the four that the scene begins with, that's too few outings for an area to be well watched.
-type Actions = List<Action> where it.size <= 14
+fn Model.party(self, outing: Number) -> List<Person> {
+  @kept.filter(kept => kept.outing == outing).map(kept => kept.sent.by)
+}
 
-data Kept { id: Int, outing: Text, sent: Sent, pending: Set<Bird>, rejected: Set<Bird> = Set() }
-
-data Model { kept: List<Kept> = [], is_owl_protected: Bool = true, anns_own: Set<Bird> = Set() }
-
-fn Model.outings(self, places: [Place], reporting: Bird? = none) -> Int {
-  var outings = Set<Text>()
+fn Model.outings(self, places: [Place], around: Day = :today, reporting: Bird? = none) -> Int {
+  var outings = Set<Number>()
   for kept in @kept {
-    if not kept.sent.is_complete or not kept.sent.day.is_in_season { continue }
-    if not places.has(kept.sent.place) { continue }
-    if reporting is some(bird) {
-      if not kept.sent.birds.has(bird) or kept.pending.has(bird) or kept.rejected.has(bird) {
-        continue
-      }
+    if not kept.sent.is_complete or not places.has(kept.sent.place) { continue }
+    if (kept.sent.day.from_march_1 - around.from_march_1).abs() > 21 { continue }
+    if reporting is some(bird) and kept.statuses.get(bird) is not some(:accepted | :confirmed(_)) {
+      continue
     }
 
     outings.add(kept.outing)
@@ -55,127 +49,245 @@ fn Model.outings(self, places: [Place], reporting: Bird? = none) -> Int {
   outings.size
 }
 
-fn Model.ann_may_be_sent_after(self, bird: Bird) -> Bool {
-  has_seen = @kept.any(
-    kept => kept.sent.by == :ann and kept.sent.birds.has(bird) and not kept.rejected.has(bird)
-  )
-  not has_seen and not @anns_own.has(bird) and not (bird == :owl and @is_owl_protected)
+const nearest_first: List<Place> = [:marsh, :wood, :pool]
+
+fn Model.first_status(self, sent: Sent, bird: Bird) -> Status {
+  if bird == :hoopoe or (bird == :owl and @is_owl_protected) { return :pending }
+  area: List<Place> = if sent.place == :out_of_reach { [:out_of_reach] } else { nearest_first }
+  is_new = @outings(area, sent.day, bird) == 0
+  if is_new and @outings(area, sent.day) >= 20 { :pending } else { :accepted }
 }
 
-fn Model.tallies(self, places: [Place], birds: [Bird]) -> List<(Int, Int, Int)> {
-  birds
-    .map(bird => (Int(bird) + 1, @outings(places, bird), @outings(places)))
-    .filter(tally => tally.1 > 0)
-}
-
-fn tallies_in(advice: Reply, list: Str) -> List<(Int, Int, Int)> {
-  List
-    .filled_by(advice.int_at("{list}.size"), i => {
-      at = "{list}.{i}"
-      (
-        advice.int_at("{at}.species_id"),
-        advice.int_at("{at}.reports"),
-        advice.int_at("{at}.outings"),
-      )
-    })
-    .sorted()
-}
-
-fn Model.compare(self, advice: Reply, wanted: [Bird]) {
-  nearby = [Place.marsh, :wood]
-  expect tallies_in(advice, "missing_species") == @tallies(nearby, wanted)
-  expect advice.int_at("sites.size") == 2
-  for i, place in nearby {
-    expect advice.int_at("sites.{i}.outings") == @outings([place])
-    expect (advice.text_at("sites.{i}.status") == "unknown") == (@outings([place]) < 5)
-  }
-
-  is_worth_a_trip =
-    nearby.any(place => @outings([place]) >= 5 and not @tallies([place], wanted).is_empty())
-  expect (advice.int_at("suggestions.size") > 0) == is_worth_a_trip
-  for i in 0..advice.int_at("suggestions.size") {
-    place = Place.all[advice.int_at("suggestions.{i}.site_id") - 1]
-    expect @outings([place]) >= 5
-    expect tallies_in(advice, "suggestions.{i}.species") == @tallies([place], wanted)
+fn Model.withdraw_verdicts(edit self, outing: Number) {
+  party = @party(outing)
+  for edit kept in @kept {
+    if kept.outing != outing { continue }
+    for _, edit status in kept.statuses {
+      if status is :confirmed(by) | :rejected(by) and party.has(by) { status = :pending }
+    }
   }
 }
 
-fn Model.send(edit self, people: [TestClient], sent: Sent, outing_code: Text? = none) {
-  reply = submit(people[Int(sent.by)], Visit {
-    site_id: Int(sent.place) + 1,
-    species: sent.birds.map(bird => Int(bird) + 1),
-    date: sent.day.date,
-    is_complete: sent.is_complete,
-    outing_code,
-  })
-
-  id = reply.int_at("id")
-  pending = Set.of(
-    sent.birds.keys().filter(bird => bird == :hoopoe or (bird == :owl and @is_owl_protected))
-  )
-  @kept.push(Kept { id, outing: outing_code else reply.text_at("outing_code"), sent, pending })
-}
-
-fn Model.act(edit self, people: [TestClient], action: Action) {
-  match action {
-    :send(sent) => @send(people, sent)
-    :send_with_last(by, is_complete, birds) => {
-      last = copy (@kept.last() else return)
-      if @kept.any(kept => kept.outing == last.outing and kept.sent.by == by) { return }
-      @send(people, Sent { ..last.sent, by, is_complete, birds }, last.outing)
+// Returns the HTTP status that the call should get.
+fn Model.apply(edit self, call: Call) -> Int {
+  match call {
+    :submit(sent, along_with) => {
+      outing = along_with.map(other => @checklist(other).outing) else @taken
+      if @party(outing).has(sent.by) { return 409 }
+      statuses = Map.of(sent.birds.keys(), bird => (bird, @first_status(sent, bird)))
+      @kept.push(Kept { number: @taken, outing, sent, statuses })
+      @taken += 1
+      @withdraw_verdicts(outing)
+      201
     }
-    :delete_last => {
-      last = @kept.pop() else return
-      expect people[Int(last.sent.by)].delete("/checklists/{last.id}").status() == 204
+    :join(by, own, other) => {
+      if @checklist(own).sent.by != by { return 404 }
+      (from, to) = (@checklist(own).outing, @checklist(other).outing)
+      if from != to and (@party(from).size > 1 or @party(to).has(by)) { return 409 }
+      @checklist(own).outing = to
+      @withdraw_verdicts(to)
+      200
     }
-    :judge_oldest(is_confirmed) => {
-      edit oldest = @kept.first_where(kept => not kept.pending.is_empty()) else return
-      report = admin().get("/sightings")
-      bird = Bird.all[report.int_at("items.0.species_id") - 1]
-      verdict = if is_confirmed { "confirmed" } else { "rejected" }
-      expect oldest.pending.has(bird)
-      expect review(admin(), report.int_at("items.0.id"), verdict).status() == 204
-      _ = oldest.pending.swap_remove(bird)
-      if not is_confirmed { oldest.rejected.add(bird) }
+    :delete(by, own) => {
+      if @checklist(own).sent.by != by { return 404 }
+      @kept.retain(kept => kept.number != own)
+      204
+    }
+    :review(by, number, bird, is_confirmed) => {
+      if not @is_reviewer(by) or @party(@checklist(number).outing).has(by) { return 403 }
+      @checklist(number).statuses[bird] = if is_confirmed { :confirmed(by) } else { :rejected(by) }
+      204
     }
     :protect_owl(is_protected) => {
-      expect admin().put("/species/3", species_body("owl", is_protected: is_protected)).status()
-        == 200
       @is_owl_protected = is_protected
+      200
     }
-    :list_by_hand(bird) => {
-      expect people[0].post("/life-list", "\{\"species_ids\":[{Int(bird) + 1}]}").status() == 204
-      @anns_own.add(bird)
+    :set_reviewer(person, is_reviewer) => {
+      @reviewers[person] = is_reviewer
+      204
+    }
+    :list_by_hand(by, bird) => {
+      @by_hand.add((by, bird))
+      204
+    }
+    :remove_by_hand(by, bird) => if @by_hand.swap_remove((by, bird)) { 204 } else { 404 }
+  }
+}
+
+fn Model.life_list(self, person: Person) -> List<Bird> {
+  Bird.all.filter(bird => {
+    @by_hand.has((person, bird)) or @kept.any(kept => {
+      kept.sent.by == person
+        and kept.statuses.get(bird) is some(status)
+        and status is not :rejected(_)
+    })
+  })
+}
+
+fn Model.wanted(self, seen: [Bird], is_reviewer: Bool) -> List<Bird> {
+  Bird.all.filter(
+    bird => not seen.has(bird) and (bird != :owl or is_reviewer or not @is_owl_protected)
+  )
+}
+
+// ## What should be suggested
+
+data Fraction { above: Int, below: Int }
+
+fn Fraction.exceeds(self, other: Fraction) -> Bool { @above * other.below > other.above * @below }
+
+fn Fraction.minus(self, other: Fraction) -> Fraction {
+  Fraction { above: @above * other.below - other.above * @below, below: @below * other.below }
+}
+
+// A reply has four decimal places.
+fn Fraction.is_shown_as(self, shown: F64?) -> Bool {
+  shown is some(x) and (x - F64(@above) / F64(@below)).abs() < 0.0000501
+}
+
+// The textbook formula: each bird is found unless every site misses it.
+fn Model.expected(self, route: [Place], birds: [Bird]) -> Fraction {
+  var all = 1
+  for place in route { all *= @outings([place]) }
+  above = birds.sum(bird => {
+    var missed = 1
+    for place in route {
+      missed *= @outings([place]) - @outings([place], reporting: bird)
+    }
+
+    all - missed
+  })
+
+  Fraction { above, below: all }
+}
+
+fn Model.added(self, route: [Place], next: Place, birds: [Bird]) -> Fraction {
+  @expected(route + [next], birds).minus(@expected(route, birds))
+}
+
+fn Model.route(self, wanted: [Bird]) -> List<Place> {
+  var route = List<Place>()
+  loop {
+    var best = copy route
+    for place in nearest_first {
+      if @outings([place]) < 5 or route.has(place) { continue }
+      if @expected(route + [place], wanted).exceeds(@expected(best, wanted)) {
+        best = route + [place]
+      }
+    }
+
+    if best == route { return route }
+    route = best
+  }
+}
+
+// ## Comparing
+
+data Line { species_id: Int, reports: Int, outings: Int, rate: F64?, added_chance: F64? }
+data Pick { site_id: Int, outings: Int, added_species: F64, species: List<Line> }
+data Site { site_id: Int, outings: Int, status: Text, expected_new_species: F64? }
+
+data Advice is Json {
+  expected_new_species: F64,
+  suggestions: List<Pick>,
+  missing_species: List<Line>,
+  sites: List<Site>,
+}
+
+fn Model.compare_lines(self, lines: [Line], places: [Place], wanted: [Bird]) {
+  outings = @outings(places)
+  tallies = wanted.map(bird => (bird.id(), @outings(places, reporting: bird), outings))
+  expect lines.map(line => (line.species_id, line.reports, line.outings)).sorted()
+    == tallies.filter(tally => tally.1 > 0)
+  for line in lines {
+    rate = Fraction { above: line.reports, below: outings }
+    expect if outings < 5 { line.rate is none } else { rate.is_shown_as(line.rate) }
+  }
+}
+
+fn Model.compare_advice(self, reply: Reply, wanted: [Bird]) {
+  advice = json.try_decode<Advice>(reply.body) else panic("that isn't advice: {reply.body}")
+  @compare_lines(advice.missing_species, nearest_first, wanted)
+  expect advice.missing_species.map(line => -line.reports).is_sorted()
+
+  expect advice.sites.map(site => (site.site_id, site.outings))
+    == nearest_first.map(place => (place.id(), @outings([place])))
+  for at, site in advice.sites {
+    alone = site.expected_new_species
+    expect site.status == if site.outings < 5 { "unknown" } else { "known" }
+    expect if site.outings < 5 {
+      alone is none
+    } else {
+      @expected([nearest_first[at]], wanted).is_shown_as(alone)
+    }
+  }
+
+  route = @route(wanted)
+  expect advice.suggestions.map(pick => (pick.site_id, pick.outings))
+    == route.map(place => (place.id(), @outings([place])))
+  expect @expected(route, wanted).is_shown_as(advice.expected_new_species)
+  for turn, pick in advice.suggestions {
+    (earlier, place) = (route[..turn], route[turn])
+    expect @added(earlier, place, wanted).is_shown_as(pick.added_species)
+    @compare_lines(pick.species, [place], wanted)
+    for at, line in pick.species {
+      expect @added(earlier, place, [Bird.all[line.species_id - 1]]).is_shown_as(line.added_chance)
+      expect at == 0 or (pick.species[at - 1].added_chance else 0.0) >= (line.added_chance else 0.0)
     }
   }
 }
 
-test "the server's counts agree with a plain model" (actions: Actions) {
-  set_time_limit(5m)
+fn Status.word(self) -> Str {
+  match self {
+    :accepted => "accepted"
+    :pending => "pending"
+    :confirmed(_) => "confirmed"
+    :rejected(_) => "rejected"
+  }
+}
+
+fn Model.compare(self, club: Club) {
+  (ann, anns_list) = (club.client(:ann), @life_list(:ann))
+  listed = ann.get("/life-list")
+  expect List.filled_by(listed.int_at("items.size"), i => listed.int_at("items.{i}.species_id"))
+    == anns_list.map(bird => bird.id())
+
+  @compare_advice(suggestions(ann), @wanted(anns_list, @is_reviewer(:ann)))
+  @compare_advice(suggestions(club.visitor), @wanted([], false))
+  @compare_advice(suggestions(admin()), Bird.all)
+}
+
+// This covers the statuses that no rate shows, as on an incomplete checklist.
+fn Model.compare_checklists(self, club: Club) {
+  for kept in @kept {
+    shown = club.show(kept.number, kept.sent.by)
+    expect List.filled_by(
+      shown.int_at("sightings.size"),
+      i => shown.text_at("sightings.{i}.status"),
+    ) == Bird.all.filter_map(bird => kept.statuses.get(bird).map(status => "{status.word()}"))
+  }
+}
+
+fn play(actions: [Action]) {
   with_server(() => {
-    (people, rae) = (Person.all.map(person => add_member(person.name)), add_reviewer("rae"))
-    for bird in Bird.all { _ = add_species(bird.name, bird == :hoopoe, bird == :owl) }
-    _ = (add_site("marsh"), add_site("wood", 52.1), add_site("out of reach", 52.0, 2.0))
+    var club = found_club(), model = Model {}
 
-    // The marsh begins one outing short of being known.
-    var model = Model {}
-    for _ in 0..4 {
-      model.send(people, Sent {
-        by: :bo,
-        place: :marsh,
-        day: :today,
-        is_complete: true,
-        birds: Set.of(Bird.all),
-      })
+    // The marsh begins one outing short of being known. Nobody has seen a swift yet.
+    birds = Set.of(Bird.all.filter(bird => bird != :swift))
+    opening =
+      Action.send_often(Sent { by: :bo, place: :marsh, day: :today, is_complete: true, birds }, 4)
+    for action in [opening] + actions {
+      for call in club.calls_for(action) { expect club.make(call).status() == model.apply(call) }
+      model.compare(club)
     }
 
-    for action in actions {
-      model.act(people, action)
-      model.compare(
-        suggestions(people[0]),
-        Bird.all.filter(bird => model.ann_may_be_sent_after(bird)),
-      )
-      model.compare(suggestions(rae), Bird.all)
-    }
+    model.compare_checklists(club)
   })
+}
+
+type Actions = List<Action> where it.size <= 30
+
+test "the server agrees with a plain model" (actions: Actions) {
+  set_time_limit(5m)
+  play(actions)
 }
