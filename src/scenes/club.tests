@@ -1,4 +1,5 @@
 // A small club of birdwatchers, whose actions a test can draw and then carry out on the server.
+import random { Rng }
 import server/scenarios { Reply, TestClient }
 import server/test_db
 import ./helpers {
@@ -179,5 +180,61 @@ pub fn Club.make(edit self, call: Call) -> Reply {
     }
     :list_by_hand(by, bird) => @client(by).post("/life-list", "\{\"species_ids\":[{bird.id()}]}")
     :remove_by_hand(by, bird) => @client(by).delete("/life-list/{bird.id()}")
+  }
+}
+
+// Drawn lists of actions are short, and seldom bring several things together. A story is a long one
+// in which most checklists count. Swifts only arrive halfway, when the area is well watched.
+pub fn story(seed: Int, episodes: Size) -> List<Action> {
+  var rng = random.new(u64(seed)), actions = List<Action>()
+  for at in 0..episodes {
+    actions += next_episode(edit rng, has_swifts: at >= episodes / 2)
+  }
+
+  actions
+}
+
+fn one_of<T: Copy>(edit rng: Rng, choices: [T]) -> T { choices[rng.below(choices.size)] }
+
+fn next_sent(edit rng: Rng, has_swifts: Bool) -> Sent {
+  by = one_of(edit rng, [Person.ann, :bo, :bo, :bo, :rae, :rae, :sam, :sam])
+  place = if rng.below(10) == 0 { Place.out_of_reach } else { one_of(edit rng, Place.all[..3]) }
+  day = if rng.below(3) == 0 { one_of(edit rng, Day.all) } else { Day.today }
+
+  // Ann sees little, so that she still has birds to look for.
+  var birds = Set<Bird>()
+  for bird in Bird.all {
+    if bird == :swift and not has_swifts { continue }
+    if rng.below(if by == :ann { 12 } else { 3 }) == 0 { birds.add(bird) }
+  }
+
+  Sent { by, place, day, is_complete: rng.below(5) > 0, birds }
+}
+
+fn next_episode(edit rng: Rng, has_swifts: Bool) -> List<Action> {
+  sent = next_sent(edit rng, has_swifts)
+  (person, bird) = (one_of(edit rng, Person.all), one_of(edit rng, Bird.all))
+  (pick, is_usual) = (rng.below(5), rng.below(4) > 0)
+  reviewer = if is_usual { one_of(edit rng, [Person.rae, :sam]) } else { person }
+  verdict =
+    Action.judge(reviewer, pick, Set.of([Bird.swift, :hoopoe, :owl, bird]), rng.below(4) > 0)
+  match rng.below(30) {
+    0..=4 => [:send(sent)]
+    5..=7 => [:send_often(Sent { ..sent, day: :today, is_complete: true }, 3)]
+    8..=10 => [:send_along(pick, sent.by, sent.is_complete, sent.birds)]
+    11..=13 => [:send(sent), :join_afterward(rng.below(2), 1 + rng.below(3))]
+    14 => [:join_afterward(pick, rng.below(4))]
+    15..=16 => [:delete(pick)]
+    17 => [:meddle(person, pick)]
+    18..=22 => [verdict]
+    23..=24 => [verdict, :send_along(pick, reviewer, sent.is_complete, Set())]
+    25 => [:protect_owl(false), :send(sent), :protect_owl(is_usual)]
+    26 => [
+      :set_reviewer(person, true),
+      verdict,
+      :set_reviewer(person, is_usual == (person is :rae | :sam)),
+    ]
+    27 => [:list_by_hand(person, bird)]
+    else => [:list_by_hand(:ann, bird), :remove_by_hand(if is_usual { :ann } else { person }, bird)]
   }
 }

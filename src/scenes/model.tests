@@ -3,7 +3,7 @@
 import json { Json }
 import keys { KeyChecks }
 import server/scenarios { Reply }
-import ./club { Action, Bird, Call, Club, Day, Number, Person, Place, Sent, found_club }
+import ./club { Action, Bird, Call, Club, Day, Number, Person, Place, Sent, found_club, story }
 import ./helpers { admin, suggestions, test_keys, with_server }
 
 with scenarios
@@ -16,12 +16,22 @@ type Status = accepted | pending | confirmed(by: Person) | rejected(by: Person)
 // An outing goes by the number of the checklist that began it.
 data Kept { number: Number, outing: Number, sent: Sent, statuses: Map<Bird, Status> }
 
+// What a long story has to reach, or it would pass without trying it.
+type Milestone =
+  | held_as_new_to_the_area
+  | verdict_withdrawn
+  | joined_afterward
+  | kept_with_companions
+  | removed_by_hand
+  | three_sites_suggested
+
 data Model {
   kept: List<Kept> = [],
   taken: Int = 0,
   is_owl_protected: Bool = true,
   reviewers: Map<Person, Bool> = Map.of_pairs([(Person.rae, true), (Person.sam, true)]),
   by_hand: Set<(Person, Bird)> = Set(),
+  reached: Set<Milestone> = Set(),
 }
 
 fn Model.is_reviewer(self, person: Person) -> Bool { @reviewers.get(person) else false }
@@ -63,7 +73,10 @@ fn Model.withdraw_verdicts(edit self, outing: Number) {
   for edit kept in @kept {
     if kept.outing != outing { continue }
     for _, edit status in kept.statuses {
-      if status is :confirmed(by) | :rejected(by) and party.has(by) { status = :pending }
+      if status is :confirmed(by) | :rejected(by) and party.has(by) {
+        status = :pending
+        @reached.add(:verdict_withdrawn)
+      }
     }
   }
 }
@@ -75,6 +88,10 @@ fn Model.apply(edit self, call: Call) -> Int {
       outing = along_with.map(other => @checklist(other).outing) else @taken
       if @party(outing).has(sent.by) { return 409 }
       statuses = Map.of(sent.birds.keys(), bird => (bird, @first_status(sent, bird)))
+      if statuses.any((bird, status) => bird is not (:hoopoe | :owl) and status == :pending) {
+        @reached.add(:held_as_new_to_the_area)
+      }
+
       @kept.push(Kept { number: @taken, outing, sent, statuses })
       @taken += 1
       @withdraw_verdicts(outing)
@@ -83,7 +100,14 @@ fn Model.apply(edit self, call: Call) -> Int {
     :join(by, own, other) => {
       if @checklist(own).sent.by != by { return 404 }
       (from, to) = (@checklist(own).outing, @checklist(other).outing)
-      if from != to and (@party(from).size > 1 or @party(to).has(by)) { return 409 }
+      if from == to { return 200 }
+      if @party(to).has(by) { return 409 }
+      if @party(from).size > 1 {
+        @reached.add(:kept_with_companions)
+        return 409
+      }
+
+      @reached.add(:joined_afterward)
       @checklist(own).outing = to
       @withdraw_verdicts(to)
       200
@@ -110,7 +134,11 @@ fn Model.apply(edit self, call: Call) -> Int {
       @by_hand.add((by, bird))
       204
     }
-    :remove_by_hand(by, bird) => if @by_hand.swap_remove((by, bird)) { 204 } else { 404 }
+    :remove_by_hand(by, bird) => {
+      if not @by_hand.swap_remove((by, bird)) { return 404 }
+      @reached.add(:removed_by_hand)
+      204
+    }
   }
 }
 
@@ -268,7 +296,7 @@ fn Model.compare_checklists(self, club: Club) {
   }
 }
 
-fn play(actions: [Action]) {
+fn play(actions: [Action], must_reach: [Milestone] = []) {
   with_server(() => {
     var club = found_club(), model = Model {}
 
@@ -279,9 +307,11 @@ fn play(actions: [Action]) {
     for action in [opening] + actions {
       for call in club.calls_for(action) { expect club.make(call).status() == model.apply(call) }
       model.compare(club)
+      if model.route(Bird.all).size == 3 { model.reached.add(:three_sites_suggested) }
     }
 
     model.compare_checklists(club)
+    expect must_reach.filter(milestone => not model.reached.has(milestone)) == []
   })
 }
 
@@ -290,4 +320,9 @@ type Actions = List<Action> where it.size <= 30
 test "the server agrees with a plain model" (actions: Actions) {
   set_time_limit(5m)
   play(actions)
+}
+
+test "the server agrees with the model through a long story" {
+  set_time_limit(5m)
+  play(story(each(0..3), 100), must_reach: Milestone.all)
 }
