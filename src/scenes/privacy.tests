@@ -2,6 +2,7 @@ import keys { KeyChecks }
 import server/access_test { Customer }
 import server/request_search
 import server/scenarios { TestClient }
+import server/two_worlds
 import ./helpers {
   Visit, add_member, add_reviewer, add_site, add_species, admin, join, review, species_body, submit,
   submit_many, suggestions, test_keys, with_server,
@@ -41,6 +42,33 @@ test "a member can't tell whether someone else has seen a protected species" {
     }
 
     expect suggestions(admin()).contains("Owl")
+  })
+}
+
+// This finds each route by itself, including any that's added later. It tries each id and word of
+// the scene in each input, so a larger scene would take much longer.
+test "no route tells a member of a protected sighting" {
+  set_time_limit(10m)
+  two_worlds.run(with_server, worlds => {
+    (ann, bo) = (add_member("ann"), add_member("bo"))
+    (site_id, owl) = (add_site("Wood"), add_species("Owl", is_protected: true))
+    submit_many(bo, 3, Visit { site_id })
+    with_owl = worlds.secretly_either(
+      owner: bo,
+      outsiders: [ann],
+      () => {
+        sent = submit(bo, Visit { site_id, species: [owl] })
+        expect review(admin(), 1, "confirmed").status() == 204
+        sent
+      },
+      () => submit(bo, Visit { site_id }),
+    )
+
+    // Ann's is the fifth outing, so the site is known until she joins Bo's.
+    id = submit(ann, Visit { site_id }).int_at("id")
+    expect suggestions(ann).text_at("sites.0.status") == "known"
+    expect join(ann, id, with_owl.text_at("outing_code")).status() == 200
+    _ = submit(ann, Visit { site_id })
   })
 }
 
