@@ -130,6 +130,23 @@ def try_a_crowd(members):
     assert outings() == before + 1 + 5 * len(members)
 
 
+def try_the_quota():
+    # A new member is brought to one checklist short of it.
+    member = add_member(MEMBERS)
+    sql(f"""
+        with added as (
+          insert into outing (code, site_id, date, calendar_day)
+          select gen_random_uuid(), 2, date '2024-01-01', 1 from generate_series(2, {QUOTA})
+          returning id)
+        insert into checklist (member_id, outing_id, is_complete)
+          select (select id from account where name = 'm{MEMBERS}'), id, false from added;
+    """)
+    last = call(member, "POST", "/checklists", checklist([1]), 201)
+    assert "quota" in json.dumps(call(member, "POST", "/checklists", checklist([1]), 409))
+    call(member, "DELETE", f"/checklists/{last['id']}", expect=204)
+    call(member, "POST", "/checklists", checklist([1]), 201)
+
+
 server = subprocess.Popen([os.environ["PROGRAM"]], env={**os.environ, "ADMIN_TOKEN": ADMIN})
 try:
     wait_for_server()
@@ -137,6 +154,7 @@ try:
     timed("filling the region", fill_region)
     try_largest_requests(*members[:3])
     try_a_crowd(members[1:])
+    timed("reaching the quota", try_the_quota)
 finally:
     server.terminate()
     server.wait()

@@ -1,6 +1,6 @@
 import keys { KeyChecks }
 import tasks
-import server/scenarios { Reply }
+import server/scenarios { Reply, set_peer, wait }
 import ./helpers {
   Visit, add_member, add_site, add_species, admin, join, review, submit, submit_many, suggestions,
   test_keys, with_server,
@@ -138,5 +138,21 @@ test "searches that arrive together are all answered" {
     submit_many(admin(), 5, Visit { site_id: add_site("Marsh"), species: [add_species("Wren")] })
     answers = tasks.map_index(16, i => missing(suggestions(members[i % 8])))
     expect answers.all(answer => answer == "Wren 5/5")
+  })
+}
+
+test "a member's searches take turns, and one that waits 20 s gives up" {
+  with_server(() => {
+    // Each turn lasts 10 s, as the database is stalled. Three searches arrive halfway through the
+    // first, so the last of them would have to wait 25 s.
+    set_peer("sql", :stall)
+    start = Clock.now()
+    seconds = tasks.map_index(4, i => {
+      if i > 0 { wait(5s) }
+      expect suggestions(admin()).status() == 503
+      (Clock.now() - start).seconds()
+    })
+
+    expect seconds.sorted() == [10, 20, 25, 30]
   })
 }
