@@ -73,11 +73,7 @@ fn count_trips(route: [Counts]) -> Integer {
   claim result.value() == all_trips(route)
 
   var trips = Integer.from_int(1)
-  for at, site in route {
-    invariant trips.value() == all_trips(route[..at])
-
-    trips = trips.mul_int(site.outings)
-  }
+  for site in route { trips = trips.mul_int(site.outings) }
 
   trips
 }
@@ -87,9 +83,7 @@ fn count_misses(route: [Counts], species_id: Int, unit: Integer) -> Misses {
   claim result.trips.value() <= result.units * unit.value()
 
   var trips = Integer.from_int(1)
-  for at, site in route {
-    invariant trips.value() == trips_without(route[..at], species_id)
-
+  for site in route {
     trips = trips.mul_int(site.outings - site.reports(species_id))
   }
 
