@@ -11,6 +11,10 @@ SPEC.md is a short brief, so these were decided here. The owner may want them ot
   does. Leaving it out would change the counts that members see, and so give the bird away.
 - **How do we know that a reviewer wasn't there?** They have no checklist in that outing. One who
   never sends theirs, or deletes it, is taken to have been elsewhere.
+- **Can two groups that each share a code become one outing?** Not in one step, since that would let
+  one member move another's checklist. One group deletes its checklists and sends them again.
+- **Does a new protection take back what a member was told?** No. Their own earlier sighting keeps its
+  status, which may show that others had reported the species while it was public.
 - **How do people join?** An admin adds each account and hands out its token. There's no sign-up.
 
 ## Rules that must always hold

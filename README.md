@@ -65,24 +65,49 @@ With a million checklists at 2,000 sites, a search took about 0.2 s for 50 km, a
 them. The list of a member with 50,000 checklists adds about 2 s.
 
 ## What's proved, and what's tested
-**Proved,** for whatever counts and list the planner is given:
-- It never picks a site with under 5 outings, or a site twice, and never names a bird on your list.
-- Each pick adds something, and by the planner's estimate no other known site would add more. It
-  only stops short of `max_sites` when none would add anything. That doesn't make the set the best
-  possible as a whole.
-- Each pick carries that site's own counts, for exactly the species there that you lack.
-- A rate, or a site's expected species, is null exactly when it would rest on under 5 outings.
+The numbers are those of the rules in NOTES.md.
+
+**Proved,** for whatever counts and list were read from the database:
+- A reply never suggests a site with under 5 outings or a site twice, and never names a bird on
+  your list (4, 5).
+- Each pick adds something, and no other known site would add more (5). That goes by the formula at
+  the top of src/odds.stet, in which a species is found unless every site misses it, and nothing is
+  rounded. Of sites that add exactly as much, the nearest is picked. The picks only stop short of
+  `max_sites` when no site would add anything. That doesn't make the set the best possible as a whole.
+- The reply has those picks, in order. Each carries that site's own counts, for exactly the species
+  there that you lack. Its gains and chances are the formula's, and its rates are reports over
+  outings, to four places.
+- `missing_species` has exactly the species that you lack and some site reported, and its counts are
+  the sums over all of the sites.
+- A site is `unknown`, and a rate or a site's expected species is null, exactly when it would rest
+  on under 5 outings (4).
 - A season is the 21 calendar days on each side of a given one, even over the new year.
 - A sighting starts as pending exactly when it's unusual, given what was found of its area's history.
 
+Those proofs are about calls that return, so they don't rule out a 500. They stop short of the SQL,
+the handlers that pass values between these steps, and the writing of JSON.
+
+**Checked at run time by the database,** whichever route or program writes:
+- No verdict stands from someone who has a checklist in that sighting's outing, and a sighting that
+  was held or judged never becomes `accepted` (6).
+- No checklist moves out of an outing that it shares. A member has one checklist in an outing, and
+  a species is on a checklist once (3).
+- An outing never changes. Nor does a checklist's member or completeness, or a sighting's species,
+  count, note or checklist.
+
+The server checks the range of each input, and that a site has one tally for a species, with no more
+reports than outings.
+
 **Only tested:**
 - The counting, which is SQL: that only complete checklists and accepted or confirmed sightings
-  count, and that a shared outing counts once. It's compared with a plain model on generated actions.
-- That protected species make no difference to what a member is sent. How long a reply takes isn't
+  count, and that a shared outing counts once (2, 3, 6). A plain model predicts each call's status,
+  a life list, each sighting's status, and the counts, order and gains of the suggestions. It's run
+  on drawn actions, and on long stories that have to reach the rarer cases.
+- That protected species make no difference to what a member is sent (1). The same actions and
+  stories run with and without others' protected sightings, and a member's replies have to match.
+  Another test tries every route, including any that's added later. How long a reply takes isn't
   compared.
-- That the planner's estimate matches the textbook formula, and that the reply shows its results.
-- Distances, a date's calendar day, finding a member's list and an area's history, reviews and roles.
-- That members can't reach each other's records, and that racing or repeated writes stay correct.
-
-**Checked at run time:** the range of each input, and that no species has more reports than its site
-has outings. The database allows a member one checklist in an outing, and a species once on each.
+- That a verdict is withdrawn, and the checklist taken, when its reviewer joins the outing (6).
+- That members can't reach each other's records (7), and that racing or repeated writes stay correct.
+- Distances, a date's calendar day, finding a member's list and an area's history, a species' name in
+  a reply, the order of a reply's species, roles, the quota and the queue for searches.
