@@ -2,8 +2,9 @@
 // and clock. The clock starts on 2027-03-01, at 09:00 UTC.
 import json { Json }
 import keys { FakeKeys }
+import sql
 import server/db { Schema }
-import server/scenarios { Reply, TestClient, as_user }
+import server/scenarios { Reply, TestClient, as_user, wait }
 import server/test_db
 import /src/database
 import /src/main
@@ -94,4 +95,19 @@ pub fn submit_many(client: TestClient, outings: Int, visit: Visit) {
 // Asks from where `add_site` puts a site by default.
 pub fn suggestions(client: TestClient, query: Str = "radius_km=50") -> Reply {
   client.get("/suggestions?latitude=52&longitude=1&{query}")
+}
+
+// A statement takes none of a test's time, so this stands in for slow ones. For a while, every
+// statement on members' records has to wait.
+pub fn hold_up_records(span: Duration) {
+  lock: sql.Statement = "lock table outing, checklist, sighting, listed_species"
+  var connection = test_db.of_scene()
+  connection.idle_transaction_timeout = none
+  with db.Pool = db.new_pool(), db.Db = take connection {
+    db.transaction_no_retry(tx => {
+      tx.execute(lock)
+      _ = tx.one<Int>("select 1")
+      wait(span)
+    })
+  }
 }
