@@ -9,3 +9,8 @@ limits src/main.stet
   only src/access may use server/tables
   only src/rates may use src/access.dated_outings, src/access.complete_checklists, src/access.trusted_sightings
   nobody may use db.unchecked
+
+  // Sign-in only says who a caller was when their request arrived. A handler takes a caller from
+  // src/access, which is checked in its own transaction. A search admits its own, after its wait.
+  nobody may use http.Staff.admit, http.MaybeStaff.admit, verbs.HasRole.admit
+  only src/suggestions may use http.SignedIn.admit
