@@ -26,6 +26,8 @@ SPEC.md is a short brief, so these were decided here. The owner may want them ot
    most that any site could to the ones before it.
 6. An unusual sighting counts toward no rate until a reviewer who wasn't there has confirmed it.
 7. No other member can read or change my checklists or my list.
+8. A request is carried out under its caller's token and role as they are then, and not as they were
+   when it arrived.
 
 ## Other rules
 - A shared outing counts if any of its checklists is complete, and reports each species that's on

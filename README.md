@@ -108,6 +108,9 @@ reports than outings.
   Another test tries every route, including any that's added later. How long a reply takes isn't
   compared.
 - That a verdict is withdrawn, and the checklist taken, when its reviewer joins the outing (6).
+- That a token or a role that's lost in the middle of a request stops it (8), on every write and on a
+  search that's waiting. The compiler refuses a route that goes by sign-in alone, outside
+  src/suggestions.stet.
 - That members can't reach each other's records (7), and that racing or repeated writes stay correct.
 - Distances, a date's calendar day, finding a member's list and an area's history, a species' name in
   a reply, the order of a reply's species, roles, the quota and the queue for searches.

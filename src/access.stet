@@ -1,55 +1,107 @@
 // Who is calling, and which rows they may reach. A statement takes each table from one of these
 // functions, so a handler can't forget a rule that's stated here.
 
+import error
 import json { Json }
 import keys
 import sql { Row }
 import uuid { Uuid }
 import server/auth
-import server/http { MaybeStaff, SignedIn, Staff }
+import server/db { Tx }
+import server/http { SignedIn, Staff }
 import server/row_ids { Id }
 import server/tables
 import server/verbs
 import ./geo { Latitude, Longitude, Point }
 
-// ## Callers
-// A `Staff` is a reviewer or an admin.
+// ## Signing in
 
 // In order of rank, since the library knows a role by its number.
 pub type Role = member | reviewer | admin
 pub Role is Json
 pub Role is Row
 
-pub check Admin { staff: Staff<Text> }
-
-pub Admin is verbs.Caller<Text> {
-  checks = ["admin"]
-  role = Int(Role.admin)
-
-  fn admit(take by: Staff<Text>, _given: (), edit _tx: verbs.NoDatabase) -> Admin {
-    Admin { staff: by }
-  }
-}
-
 // The first migration adds this account, whose token is the setting ADMIN_TOKEN.
 pub const first_admin_id = 1
 
+// Whose token a request has. Every token but the first admin's is stored, as its hash.
+pub type Bearer { account_id: Int, token_hash: [u8; 32]? }
+
+pub fn Bearer.account(self) -> Text { "{@account_id}" }
+
 data TokenOwner is Row { id: Int, role: Role }
 
-// Every token but the first admin's is stored, as its hash.
-pub fn sign_in(request: http.SignInRequest, admin_token: keys.Key) -> auth.SignIn<Text> {
+pub fn sign_in(request: http.SignInRequest, admin_token: keys.Key) -> auth.SignIn<Bearer> {
   proof = auth.verify_key("ADMIN_TOKEN", request.bearer(), admin_token) catch e {
     return auth.key_unavailable(e)
   }
 
   if proof is not none {
-    return auth.by_proof_lookup(proof, _ => :found("{first_admin_id}", Int(Role.admin)))
+    return auth.by_proof_lookup_with_id(
+      proof,
+      _ => :found(Bearer { account_id: first_admin_id, token_hash: none }, Int(Role.admin)),
+      bearer => bearer.account(),
+    )
   }
 
-  auth.by_hash(request.bearer(), hash => {
-    owner = Accounts.whole().find_by_token<TokenOwner>("token_hash", hash) else return :unknown
-    :found("{owner.id}", Int(owner.role))
-  })
+  auth.by_hash_with_id(
+    request.bearer(),
+    hash => {
+      owner = Accounts.whole().find_by_token<TokenOwner>("token_hash", hash) else return :unknown
+      :found(Bearer { account_id: owner.id, token_hash: hash }, Int(owner.role))
+    },
+    bearer => bearer.account(),
+  )
+}
+
+// ## Callers
+// A token or a role can be lost after sign-in, while a request's body arrives or it waits its turn.
+// So these callers are checked again, in the transaction that acts for them.
+
+// Anyone who has an account, whatever their role.
+pub check Member { by: SignedIn<Bearer>, role: Role }
+
+pub fn Member.id(self) -> Int { @by.id.account_id }
+
+pub fn admit_member(take by: SignedIn<Bearer>, edit tx: Tx, least: Role = :member) -> Member {
+  role = tx.one<Role>("""
+    select role from {Accounts.readable(by.owner())}
+    where token_hash is not distinct from {by.id.token_hash}
+    """)
+    else fail error.new(401, code: "token_replaced")
+  if Int(role) < Int(least) { fail error.forbidden() }
+  Member { by, role }
+}
+
+pub Member is verbs.Caller<Bearer> {
+  checks = ["member"]
+
+  fn admit(take by: SignedIn<Bearer>, _given: (), edit tx: Tx) -> Member {
+    admit_member(by, edit tx)
+  }
+}
+
+// A reviewer or an admin.
+pub check Reviewer { pub readonly member: Member, staff: Staff<Bearer> }
+
+pub Reviewer is verbs.Caller<Bearer> {
+  checks = ["reviewer"]
+
+  fn admit(take by: Staff<Bearer>, _given: (), edit tx: Tx) -> Reviewer {
+    Reviewer { member: admit_member(http.caller_of_staff(by), edit tx, :reviewer), staff: by }
+  }
+}
+
+pub check Admin { staff: Staff<Bearer> }
+
+pub Admin is verbs.Caller<Bearer> {
+  checks = ["admin"]
+  role = Int(Role.admin)
+
+  fn admit(take by: Staff<Bearer>, _given: (), edit tx: Tx) -> Admin {
+    _ = admit_member(http.caller_of_staff(by), edit tx, :admin)
+    Admin { staff: by }
+  }
 }
 
 // ## Accounts
@@ -110,8 +162,8 @@ pub Sites is row_ids.Table {
 
 pub fn sites() -> sql.Rows<Site> { Sites.readable() }
 
-pub fn editable_sites(reviewer: Staff<Text>) -> sql.Writable<Sites, sql.Everyone> {
-  Sites.whole().for_staff(reviewer)
+pub fn editable_sites(reviewer: Reviewer) -> sql.Writable<Sites, sql.Everyone> {
+  Sites.whole().for_staff(reviewer.staff)
 }
 
 // ## A member's own records
@@ -128,8 +180,8 @@ pub Checklists is row_ids.Table {
   fn column() -> row_ids.Column { Checklists.whole().ids_in("id") }
 }
 
-pub fn own_checklists(member: SignedIn<Text>) -> sql.Writable<Checklists> {
-  Checklists.writable(member.owner())
+pub fn own_checklists(member: Member) -> sql.Writable<Checklists> {
+  Checklists.writable(member.by.owner())
 }
 
 pub type Sightings {}
@@ -141,7 +193,7 @@ Sightings is tables.OfParent {
   may_cross = ["reviewer_id"]
 }
 
-pub fn own_sightings(member: SignedIn<Text>) -> sql.Writable<Sightings, sql.Children> {
+pub fn own_sightings(member: Member) -> sql.Writable<Sightings, sql.Children> {
   Sightings.under(own_checklists(member).as_parents()).writable()
 }
 
@@ -153,8 +205,8 @@ ListedSpecies is tables.OfMember {
   member_column = "member_id"
 }
 
-pub fn own_listed_species(member: SignedIn<Text>) -> sql.Writable<ListedSpecies> {
-  ListedSpecies.writable(member.owner())
+pub fn own_listed_species(member: Member) -> sql.Writable<ListedSpecies> {
+  ListedSpecies.writable(member.by.owner())
 }
 
 // ## Outings
@@ -167,7 +219,7 @@ Outings is tables.Shared {
   fixed = ["code", "site_id", "date", "calendar_day"]
 }
 
-pub fn own_outings(member: SignedIn<Text>) -> sql.Rows<Outings> {
+pub fn own_outings(member: Member) -> sql.Rows<Outings> {
   Outings.rows().where("id in (select outing_id from {own_checklists(member)})").read_only()
 }
 
@@ -216,23 +268,23 @@ pub data TrustedSighting is Row { checklist_id: Int, species_id: Int }
 
 // For an ordinary member, protected species are left out here, before anything is counted. That
 // goes by the species as it's marked now, so a new protection covers old sightings too.
-pub fn trusted_sightings(user: MaybeStaff<Text>) -> sql.Rows<TrustedSighting> {
+pub fn trusted_sightings(member: Member) -> sql.Rows<TrustedSighting> {
   trusted = Sightings.whole(Checklists.whole()).any_owner_read<TrustedSighting>(
     "status in ('accepted', 'confirmed')"
   )
-  if user.staff is not none { return trusted }
+  if member.role is :reviewer | :admin { return trusted }
   trusted.where("species_id in (select id from {species()} where not is_protected)")
 }
 
 // ## What reviewers reach
 
-pub fn all_sightings(reviewer: Staff<Text>) -> sql.Writable<Sightings, sql.Everyone> {
+pub fn all_sightings(reviewer: Reviewer) -> sql.Writable<Sightings, sql.Everyone> {
   tables.any_owner_references<Sightings>()  // A verdict names its reviewer.
-  Sightings.whole(Checklists.whole()).for_staff(reviewer)
+  Sightings.whole(Checklists.whole()).for_staff(reviewer.staff)
 }
 
-pub fn all_checklists(reviewer: Staff<Text>) -> sql.Rows<Checklists> {
-  Checklists.whole().for_staff(reviewer).read_only()
+pub fn all_checklists(reviewer: Reviewer) -> sql.Rows<Checklists> {
+  Checklists.whole().for_staff(reviewer.staff).read_only()
 }
 
-pub fn all_outings(_: Staff<Text>) -> sql.Rows<Outings> { Outings.rows().read_only() }
+pub fn all_outings(_: Reviewer) -> sql.Rows<Outings> { Outings.rows().read_only() }

@@ -7,19 +7,19 @@ import sql { Row }
 import time { Date }
 import uuid { Uuid }
 import server/db { Page, Tx }
-import server/http { Created, MaybeStaff, SignedIn }
+import server/http { Created }
 import server/owned
 import server/row
 import server/row_ids { Id }
 import server/verbs { Verbs }
-import ./access { Checklists, Site, Species }
+import ./access { Bearer, Checklists, Member, Site, Species }
 import ./outings
 import ./rates
 import ./unusual { History, Status }
 
-pub fn add_routes(edit router: http.Router<Text>) {
+pub fn add_routes(edit router: http.Router<Bearer>) {
   router.change_after("POST /checklists", look_around, submit)
-  router.read("GET /checklists", list_checklists)
+  router.query("GET /checklists", list_checklists)
   router.query("GET /checklists/:id", show_checklist)
   router.change("PUT /checklists/:id/outing", join_outing)
   router.change("DELETE /checklists/:id", delete_checklist)
@@ -42,7 +42,7 @@ data Checklist is Json { summary: format.Flat<Summary>, sightings: List<Sighting
 // The sightings are deleted with their checklist, so its id covers their text.
 Checklist is row_ids.Searchable { skip sightings }
 
-fn summaries(member: SignedIn<Text>) -> sql.Rows<Summary> {
+fn summaries(member: Member) -> sql.Rows<Summary> {
   """
     select checklist.id, site_id, date, is_complete, code as outing_code
     from {access.own_checklists(member)}
@@ -50,11 +50,11 @@ fn summaries(member: SignedIn<Text>) -> sql.Rows<Summary> {
     """
 }
 
-fn list_checklists(member: SignedIn<Text>, paging: owned.Wanted<100>) -> Page<Summary> {
-  db.page<Summary>(summaries(member), "id desc", paging.page())
+fn list_checklists(member: Member, edit tx: Tx, paging: owned.Wanted<100>) -> Page<Summary> {
+  tx.page<Summary>(summaries(member), "id desc", paging.page())
 }
 
-fn show_checklist(member: SignedIn<Text>, edit tx: Tx, id: Int) -> Checklist {
+fn show_checklist(member: Member, edit tx: Tx, id: Int) -> Checklist {
   summary = error.found(tx.find<Summary>(summaries(member), id))
   sightings = tx.all<Sighting>("""
     select species_id, species.name, count, note, status
@@ -89,19 +89,25 @@ data Submission { new: NewChecklist, history: History }
 
 // This reads ahead of the change, which would otherwise conflict with every other checklist that's
 // being sent from the area. So it may miss those, and a member may just overshoot their quota.
-fn look_around(user: MaybeStaff<Text>, take _key: http.CallKey, new: NewChecklist) -> Submission {
+fn look_around(member: Member, take _key: http.CallKey, new: NewChecklist) -> Submission {
   check_date(new.date, Clock.now())
   history = db.snapshot(tx => {
-    check_quota(edit tx, user.caller)
+    check_quota(edit tx, member)
     site = error.check_field("site_id", tx.find<Site>(access.sites(), new.site_id), "isn't a site")
-    rates.history(edit tx, user, site, new.date, new.sightings.map(sighting => sighting.species_id))
+    rates.history(
+      edit tx,
+      member,
+      site,
+      new.date,
+      new.sightings.map(sighting => sighting.species_id),
+    )
   })
 
   Submission { new, history }
 }
 
-fn submit(user: MaybeStaff<Text>, edit tx: Tx, submission: Submission) -> Created<Checklist> {
-  (member, new) = (user.caller, submission.new)
+fn submit(member: Member, edit tx: Tx, submission: Submission) -> Created<Checklist> {
+  new = submission.new
   sightings = with_statuses(edit tx, new.sightings, submission.history)
   outing_id = match new.outing_code {
     some(code) => outings.find_to_join(edit tx, code, new.site_id, new.date)
@@ -129,7 +135,7 @@ fn check_date(date: Date, now: Moment) {
   }
 }
 
-fn check_quota(edit tx: Tx, member: SignedIn<Text>) {
+fn check_quota(edit tx: Tx, member: Member) {
   stored = row.required(tx.one<Int>("select count(*) from {access.own_checklists(member)}"))
   if stored >= max_checklists_each {
     fail error.conflict("You have as many checklists as a member may keep.", code: "quota")
@@ -162,7 +168,7 @@ data Membership is Row { id: Int, outing_id: Int }
 
 // This is for companions who each sent a checklist before they swapped a code. If the
 // checklist would leave a companion behind, a rule in database.stet refuses with 409.
-fn join_outing(member: SignedIn<Text>, edit tx: Tx, id: Int, joining: Joining) -> Checklist {
+fn join_outing(member: Member, edit tx: Tx, id: Int, joining: Joining) -> Checklist {
   summary = error.found(tx.find<Summary>(summaries(member), id))
   outing_id = outings.find_to_join(edit tx, joining.outing_code, summary.site_id, summary.date)
 
@@ -173,7 +179,7 @@ fn join_outing(member: SignedIn<Text>, edit tx: Tx, id: Int, joining: Joining) -
   show_checklist(member, edit tx, id)
 }
 
-fn delete_checklist(member: SignedIn<Text>, edit tx: Tx, id: Int) {
+fn delete_checklist(member: Member, edit tx: Tx, id: Int) {
   outing_id = error.found(
     tx.execute_one<Int>(
       "delete from {access.own_checklists(member)} where id = {id} returning outing_id"

@@ -4,13 +4,13 @@ import error
 import json { Json }
 import sql { Row }
 import server/db { Page, Tx }
-import server/http { SignedIn }
+import server/http
 import server/owned
 import server/verbs { Verbs }
-import ./access
+import ./access { Bearer, Member }
 
-pub fn add_routes(edit router: http.Router<Text>) {
-  router.read("GET /life-list", show_list)
+pub fn add_routes(edit router: http.Router<Bearer>) {
+  router.query("GET /life-list", show_list)
   router.change("POST /life-list", add_by_hand)
   router.change("DELETE /life-list/:species_id", remove_by_hand)
 }
@@ -18,7 +18,7 @@ pub fn add_routes(edit router: http.Router<Text>) {
 data Entry is Json, Row { species_id: Int, name: Text, is_on_checklist: Bool }
 
 // A sighting that awaits review is on the list, since its member believes that they saw the bird.
-fn entries(member: SignedIn<Text>) -> sql.Rows<Entry> {
+fn entries(member: Member) -> sql.Rows<Entry> {
   """
     select species_id, species.name, bool_or(is_on_checklist) is true as is_on_checklist
     from (
@@ -32,12 +32,12 @@ fn entries(member: SignedIn<Text>) -> sql.Rows<Entry> {
     """
 }
 
-pub fn species_ids(edit tx: Tx, member: SignedIn<Text>) -> Set<Int> {
+pub fn species_ids(edit tx: Tx, member: Member) -> Set<Int> {
   Set.of(tx.all<Int>("select species_id from {entries(member)}"))
 }
 
-fn show_list(member: SignedIn<Text>, paging: owned.Wanted<500>) -> Page<Entry> {
-  db.page<Entry>(entries(member), "species_id", paging.page())
+fn show_list(member: Member, edit tx: Tx, paging: owned.Wanted<500>) -> Page<Entry> {
+  tx.page<Entry>(entries(member), "species_id", paging.page())
 }
 
 // The world has about 11,000 species of bird.
@@ -46,7 +46,7 @@ type SpeciesIds = List<Int> where it.size <= 20_000
 data Additions is Json { species_ids: SpeciesIds }
 data Listed is Row { species_id: Int }
 
-fn add_by_hand(member: SignedIn<Text>, edit tx: Tx, new: Additions) {
+fn add_by_hand(member: Member, edit tx: Tx, new: Additions) {
   // With `= any`, Postgres would compare each species with each id.
   ids = tx.all<Int>(
     "select id from {access.species()} where id in (select unnest({new.species_ids}::bigint[]))"
@@ -60,6 +60,6 @@ fn add_by_hand(member: SignedIn<Text>, edit tx: Tx, new: Additions) {
 }
 
 // The species stays on the list if it's also on a checklist.
-fn remove_by_hand(member: SignedIn<Text>, edit tx: Tx, species_id: Int) {
+fn remove_by_hand(member: Member, edit tx: Tx, species_id: Int) {
   tx.must_change("delete from {access.own_listed_species(member)} where species_id = {species_id}")
 }

@@ -9,7 +9,7 @@ import system
 import server/config
 import server/db { Db }
 import server/http
-import ./access { Role }
+import ./access { Bearer, Role }
 import ./accounts
 import ./checklists
 import ./database
@@ -19,7 +19,7 @@ import ./sites
 import ./species
 import ./suggestions
 
-fn add_routes(edit router: http.Router<Text>) {
+fn add_routes(edit router: http.Router<Bearer>) {
   accounts.add_routes(edit router)
   species.add_routes(edit router)
   sites.add_routes(edit router)

@@ -2,9 +2,8 @@
 import sql { Row }
 import time { Date }
 import server/db { Tx }
-import server/http { MaybeStaff }
 import server/row
-import ./access { DatedOuting, Site }
+import ./access { DatedOuting, Member, Site }
 import ./counts { Counts, Tally }
 import ./geo { Point }
 import ./season
@@ -50,7 +49,7 @@ fn SiteReports.tallies(self) -> List<Tally> {
 
 // Returns each site's counts, in the order given. An outing counts if it has a complete checklist,
 // and it reports each species that's on any of its complete checklists.
-pub fn count(edit tx: Tx, user: MaybeStaff<Text>, sites: [NearbySite], date: Date) -> List<Counts> {
+pub fn count(edit tx: Tx, member: Member, sites: [NearbySite], date: Date) -> List<Counts> {
   site_ids = sites.map(nearby => nearby.site.id.value)
   outings = outings_in_season(site_ids, date)
   totals = tx.all<SiteOutings>("""
@@ -64,7 +63,7 @@ pub fn count(edit tx: Tx, user: MaybeStaff<Text>, sites: [NearbySite], date: Dat
       select site_id, species_id, count(distinct outing.id) as reports
       from {outings} outing
       join {access.complete_checklists()} checklist on outing_id = outing.id
-      join {access.trusted_sightings(user)} sighting on checklist_id = checklist.id
+      join {access.trusted_sightings(member)} sighting on checklist_id = checklist.id
       group by site_id, species_id
     ) tally
     group by site_id
@@ -81,13 +80,7 @@ pub fn count(edit tx: Tx, user: MaybeStaff<Text>, sites: [NearbySite], date: Dat
 
 // Finds which of some species have been reported around a site, in the season of `date`. It stops
 // counting outings once the area is known to be well watched.
-pub fn history(
-  edit tx: Tx,
-  user: MaybeStaff<Text>,
-  site: Site,
-  date: Date,
-  species_ids: [Int],
-) -> History {
+pub fn history(edit tx: Tx, member: Member, site: Site, date: Date, species_ids: [Int]) -> History {
   area = sites_near(edit tx, site.point(), unusual.area_radius_km)
   outings = outings_in_season(area.map(nearby => nearby.site.id.value), date)
   total = row.required(tx.one<Int>("""
@@ -101,7 +94,7 @@ pub fn history(
     select distinct species_id
     from {outings} outing
     join {access.complete_checklists()} checklist on outing_id = outing.id
-    join {access.trusted_sightings(user)} sighting on checklist_id = checklist.id
+    join {access.trusted_sightings(member)} sighting on checklist_id = checklist.id
     where species_id = any({species_ids})
     """)
   History { outings: total, reported: Set.of(reported) }

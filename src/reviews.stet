@@ -4,14 +4,14 @@ import json { Json }
 import sql { Row }
 import time { Date }
 import server/db { Page, Tx }
-import server/http { Staff }
+import server/http
 import server/owned
 import server/verbs { Verbs }
-import ./access
+import ./access { Bearer, Reviewer }
 import ./unusual { Status }
 
-pub fn add_routes(edit router: http.Router<Text>) {
-  router.read("GET /sightings", list_sightings)
+pub fn add_routes(edit router: http.Router<Bearer>) {
+  router.query("GET /sightings", list_sightings)
   router.change("POST /sightings/:id/review", review)
 }
 
@@ -36,7 +36,8 @@ data Filter is http.Query {
 }
 
 fn list_sightings(
-  reviewer: Staff<Text>,
+  reviewer: Reviewer,
+  edit tx: Tx,
   filter: Filter,
   paging: owned.Wanted<100>,
 ) -> Page<Report> {
@@ -52,7 +53,7 @@ fn list_sightings(
     """
   if filter.species_id is some(id) { rows = rows.where("species_id = {id}") }
   if filter.site_id is some(id) { rows = rows.where("site_id = {id}") }
-  db.page<Report>(rows, "id", paging.page())
+  tx.page<Report>(rows, "id", paging.page())
 }
 
 type Verdict = confirmed | rejected
@@ -63,8 +64,8 @@ data Review is Json { verdict: Verdict, was: Status = :pending }
 
 data UnderReview is Row { status: Status, is_own_outing: Bool }
 
-fn review(reviewer: Staff<Text>, edit tx: Tx, id: Int, given: Review) {
-  me = http.caller_of_staff(reviewer)
+fn review(reviewer: Reviewer, edit tx: Tx, id: Int, given: Review) {
+  me = reviewer.member
   sighting = error.found(tx.one<UnderReview>("""
     select status,
       exists (select 1 from {access.own_outings(me)} where outing.id = checklist.outing_id)
@@ -86,6 +87,6 @@ fn review(reviewer: Staff<Text>, edit tx: Tx, id: Int, given: Review) {
 
   tx.must_change("""
     update {access.all_sightings(reviewer)}
-    set status = {given.verdict}, reviewer_id = {me.id}::text::bigint where id = {id}
+    set status = {given.verdict}, reviewer_id = {me.id()} where id = {id}
     """)
 }

@@ -2,14 +2,14 @@
 import error
 import json { Json }
 import server/db { Page, Tx }
-import server/http { Created, SignedIn }
+import server/http { Created }
 import server/owned
 import server/row
 import server/verbs { Verbs }
-import ./access { Admin, Species }
+import ./access { Admin, Bearer, Member, Species }
 
-pub fn add_routes(edit router: http.Router<Text>) {
-  router.read("GET /species", list_species)
+pub fn add_routes(edit router: http.Router<Bearer>) {
+  router.query("GET /species", list_species)
   router.change("POST /species", add_species)
   router.change("PUT /species/:id", replace_species)
 }
@@ -17,13 +17,18 @@ pub fn add_routes(edit router: http.Router<Text>) {
 type Name = Text where 1 <= it.char_count() <= 100
 data Search is http.Query { name: Name? = none }
 
-fn list_species(_: SignedIn<Text>, search: Search, paging: owned.Wanted<500>) -> Page<Species> {
+fn list_species(
+  _: Member,
+  edit tx: Tx,
+  search: Search,
+  paging: owned.Wanted<500>,
+) -> Page<Species> {
   var rows = access.species()
   if search.name is some(part) {
     rows = rows.where("name ilike '%' || {db.escape_like(part)} || '%'")
   }
 
-  db.page<Species>(rows, "id", paging.page())
+  tx.page<Species>(rows, "id", paging.page())
 }
 
 // The marks have no defaults, so that a request can't lift a protection by leaving it out.

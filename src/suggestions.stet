@@ -4,10 +4,10 @@ import format
 import json { Json }
 import time { Date }
 import server/db { Tx }
-import server/http { MaybeStaff }
+import server/http { SignedIn }
 import server/slots
 import server/verbs { Verbs }
-import ./access { Site, Species }
+import ./access { Bearer, Member, Site, Species }
 import ./counts { Counts, Tally, pool }
 import ./geo { Latitude, Longitude, Point }
 import ./life_list
@@ -15,7 +15,7 @@ import ./odds
 import ./planner { Stop }
 import ./rates { NearbySite }
 
-pub fn add_routes(edit router: http.Router<Text>) { router.read("GET /suggestions", suggest) }
+pub fn add_routes(edit router: http.Router<Bearer>) { router.read("GET /suggestions", suggest) }
 
 type Radius = F64 where 0.0 <= it <= 500.0
 type StopCount = Int where 1 <= it <= 10
@@ -71,9 +71,14 @@ data SiteSummary {
 SpeciesRate is Json { writes_null = true }
 SiteSummary is Json { writes_null = true }
 
-fn suggest(user: MaybeStaff<Text>, request: http.Request, trip: Trip) -> Advice {
-  in_turn("suggestions for {user.caller.id}", 1, () => in_turn("suggestions", most_at_once, () => {
-    facts = db.snapshot(tx => gather(edit tx, user, trip))
+// The caller is only admitted when their turn comes, since their role may have changed by then.
+fn suggest(by: SignedIn<Bearer>, request: http.Request, trip: Trip) -> Advice {
+  in_turn("suggestions for {by.id.account()}", 1, () => in_turn("suggestions", most_at_once, () => {
+    facts = db.snapshot(tx => {
+      member = access.admit_member(by, edit tx)
+      gather(edit tx, member, trip)
+    })
+
     request.compute(() => advise(facts, trip.max_sites))
   }))
 }
@@ -96,15 +101,15 @@ data Facts {
   catalog: Map<Int, Species>,
 } where counts.size == nearby.size
 
-fn gather(edit tx: Tx, user: MaybeStaff<Text>, trip: Trip) -> Facts {
+fn gather(edit tx: Tx, member: Member, trip: Trip) -> Facts {
   // The planner gives a tie to the site that's listed first.
   claim if succeeds { rates.is_nearest_first(result.nearby) }
 
   date = trip.date else time.date(Clock.now())
   center = Point { latitude: trip.latitude, longitude: trip.longitude }
   nearby = rates.sites_near(edit tx, center, trip.radius_km)
-  counts = rates.count(edit tx, user, nearby, date)
-  seen = life_list.species_ids(edit tx, user.caller)
+  counts = rates.count(edit tx, member, nearby, date)
+  seen = life_list.species_ids(edit tx, member)
   Facts { date, nearby, counts, seen, catalog: reported_species(edit tx, counts) }
 }
 

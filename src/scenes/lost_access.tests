@@ -114,3 +114,14 @@ test "no write is saved once its caller has lost the right to make it" {
     }
   })
 }
+
+test "of two admins who demote each other at once, one is still an admin" {
+  with_server(() => {
+    admins = [add_account("ann", "admin"), add_account("bo", "admin")]
+    statuses = simulate(only: [], () => tasks.map_index(2, i => {
+      admins[i].put("/accounts/{3 - i}/role", `{"role":"member"}`).status()
+    }))
+
+    expect statuses.sorted() == [204, 403]
+  })
+}
