@@ -1,0 +1,37 @@
+// What one member can cost the others.
+import keys { KeyChecks }
+import tasks
+import server/scenarios { wait }
+import ./helpers { add_member, hold_up_records, test_keys, with_server }
+
+with scenarios
+with Keys, KeyChecks = test_keys()
+
+// Sends many copies of a request that's slow for 10 s. Returns how long a bystander then waits.
+fn delay_from_flood(request: concurrent fn() -> Int) -> Duration {
+  bystander = add_member("bystander")
+  delays = tasks.map_index(42, i => {
+    if i == 0 {
+      hold_up_records(10s)
+    } else if i > 1 {
+      wait(1s)
+      _ = request()
+    } else {
+      wait(2s)
+      start = Clock.now()
+      expect bystander.get("/sites").status() == 200
+      return Clock.now() - start
+    }
+
+    0s
+  })
+
+  delays[1]
+}
+
+test "a member who asks for a long list many times at once holds nobody else up" {
+  with_server(() => {
+    ann = add_member("ann")
+    expect delay_from_flood(() => ann.get("/life-list").status()) < 1s
+  })
+}
