@@ -1,8 +1,9 @@
 // What one member can cost the others.
 import keys { KeyChecks }
 import tasks
-import server/scenarios { wait }
-import ./helpers { add_member, hold_up_records, test_keys, with_server }
+import server/scenarios { served_routes, wait }
+import ./every_route { add_sample_rows, sample_request }
+import ./helpers { add_account, add_member, hold_up_records, test_keys, with_server }
 
 with scenarios
 with Keys, KeyChecks = test_keys()
@@ -33,5 +34,20 @@ test "a member who asks for a long list many times at once holds nobody else up"
   with_server(() => {
     ann = add_member("ann")
     expect delay_from_flood(() => ann.get("/life-list").status()) < 1s
+  })
+}
+
+test "no route lets one caller hold the others up" {
+  with_server(() => {
+    add_sample_rows()
+    var open_to_floods = List<Text>()
+    for (method, pattern) in served_routes() {
+      request = sample_request(add_account("eve", "admin"), method, pattern)
+      if delay_from_flood(() => request.send().status()) >= 1s {
+        open_to_floods.push("{method} {pattern}")
+      }
+    }
+
+    expect open_to_floods == []
   })
 }

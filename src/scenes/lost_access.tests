@@ -1,12 +1,12 @@
 // A request can arrive long before it's carried out. Whoever loses a role or a token in between
 // gets nothing by it.
-import json
 import keys { KeyChecks }
 import tasks
 import server/scenarios { Reply, served_routes, wait }
+import ./every_route { add_sample_rows, sample_request }
 import ./helpers {
   Visit, add_account, add_member, add_reviewer, add_site, add_species, admin, hold_up_records,
-  review, species_body, submit, suggestions, test_keys, with_server,
+  review, submit, suggestions, test_keys, with_server,
 }
 
 with scenarios
@@ -63,46 +63,18 @@ test "a search that waits for its turn while its reviewer is demoted has no prot
 
 type Loss = token | role
 
-// Each is a request that would work for an admin, on the rows that the test below sets up.
-fn body_for(route: Str, outing_code: Str) -> Text {
-  match route {
-    "POST /accounts" => `{"name":"mole","role":"admin"}`
-    "PUT /accounts/:id/role" => `{"role":"reviewer"}`
-    "POST /species" | "PUT /species/:id" => species_body("Dodo")
-    "POST /sites" | "PUT /sites/:id" => `{"name":"Nest","latitude":1,"longitude":1}`
-    "POST /sightings/:id/review" => `{"verdict":"confirmed"}`
-    "POST /checklists" => Visit { site_id: 1 }.body()
-    "PUT /checklists/:id/outing" => json.object().put("outing_code", outing_code).finish()
-    "POST /life-list" => `{"species_ids":[1]}`
-    "POST /accounts/:id/token" | "DELETE /checklists/:id" | "DELETE /life-list/:species_id" => "\{}"
-    else => panic("add a body for {route}")
-  }
-}
-
 test "no write is saved once its caller has lost the right to make it" {
   loss = each(Loss.all)
   with_server(() => {
-    (bo, site_id) = (add_member("bo"), add_site("Wood"))
-    species = [add_species("Hoopoe", is_rare: true)]
-    code = submit(bo, Visit { site_id, species }).text_at("outing_code")
+    add_sample_rows()
     for (method, pattern) in served_routes().filter(route => route.0 is not ("GET" | "HEAD")) {
       is_for_members = pattern.starts_with("/checklists") or pattern.starts_with("/life-list")
       if loss == :role and is_for_members { continue }
       eve = add_account("eve", "admin")
       eves_id = admin().get("/accounts").int_at("items.size")
-      own_checklist = submit(eve, Visit { site_id }).int_at("id")
-      expect eve.post("/life-list", `{"species_ids":[1]}`).status() == 204
-      id = if pattern.starts_with("/checklists") {
-        own_checklist
-      } else if pattern.starts_with("/accounts") {
-        2
-      } else {
-        1
-      }
-
-      path = pattern.replace(":id", "{id}").replace(":species_id", "1")
+      request = sample_request(eve.with_slow_body(1s), method, pattern)
       reply = overtake(
-        () => eve.with_slow_body(1s).call(method, path, body_for("{method} {pattern}", code)),
+        () => request.send(),
         () => match loss {
           :token => admin().post("/accounts/{eves_id}/token", "")
           :role => admin().put("/accounts/{eves_id}/role", `{"role":"member"}`)
