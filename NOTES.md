@@ -28,6 +28,7 @@ SPEC.md is a short brief, so these were decided here. The owner may want them ot
 7. No other member can read or change my checklists or my list.
 8. A request is carried out under its caller's token and role as they are then, and not as they were
    when it arrived.
+9. No one account can take all of the database's connections.
 
 ## Other rules
 - A shared outing counts if any of its checklists is complete, and reports each species that's on
@@ -49,7 +50,8 @@ SPEC.md is a short brief, so these were decided here. The owner may want them ot
   That takes gains that are exactly equal. At equal distances too, the site that was added first wins.
 - The rates for the whole radius include the outings at unknown sites.
 - A member may keep 50,000 checklists, each of up to 1,000 species. Requests that arrive together may
-  go slightly past the first of those.
+  go past the first of those, by fewer than 8 for each copy of the server.
+- An account may have 8 requests open at once, on each copy of the server. Another gets 429.
 - A member's searches run one at a time, and six run at once in all. One that waits 20 s gets 503.
 - Species names are unique, whatever their case. Species, sites and accounts can't be deleted.
 - The first admin signs in only with ADMIN_TOKEN, and can't be demoted.

@@ -30,6 +30,10 @@ fn add_routes(edit router: http.Router<Bearer>) {
   router.health("/healthz", () => true)
 }
 
+// How many requests one account may have open. A slow one holds a database connection, so this
+// leaves half of the usual 16 for everyone else. A browser sends six at once.
+const max_requests_each = 8
+
 // HOSTS lists the names that the server answers to, and DATABASE_URL names the database.
 pub fn main() {
   system.private_file_modes()  // so that this machine's other users can't read what it saves
@@ -40,7 +44,7 @@ pub fn main() {
     fail config.invalid("ADMIN_TOKEN", "it's under 16 bytes, so it could be guessed")
   }
 
-  http_config = http.Config { staff_role: Int(Role.reviewer) }
+  http_config = http.Config { staff_role: Int(Role.reviewer), calls_per_tenant: max_requests_each }
 
   // Check the settings first, since a migration can't be undone.
   http_config.validate(host)

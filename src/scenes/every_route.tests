@@ -1,4 +1,5 @@
-// A request that works for each of the server's routes, for tests of what has to hold on all of them.
+// A request that works for each of the server's routes, for tests of what has to hold on all of
+// them.
 import json { Json }
 import server/scenarios { Call, TestClient }
 import server/test_db
@@ -14,12 +15,23 @@ pub fn add_sample_rows() {
 pub fn sample_request(client: TestClient, method: Str, pattern: Str) -> Call {
   own_checklist = submit(client, Visit { site_id: 1 }).int_at("id")
   expect client.post("/life-list", `{"species_ids":[1]}`).status() == 204
-  id = if pattern.starts_with("/checklists") { own_checklist } else if pattern.starts_with("/accounts") { 2 } else { 1 }
+  id = if pattern.starts_with("/checklists") {
+    own_checklist
+  } else if pattern.starts_with("/accounts") {
+    2
+  } else {
+    1
+  }
+
   path = pattern
     .replace(":id", "{id}")
     .replace(":species_id", "1")
     .replace("/suggestions", "/suggestions?latitude=52&longitude=1&radius_km=50")
-  client.new_request(method, path, if method == "GET" { "" } else { body_for("{method} {pattern}") })
+  client.new_request(
+    method,
+    path,
+    if method == "GET" { "" } else { body_for("{method} {pattern}") },
+  )
 }
 
 fn body_for(route: Str) -> Text {

@@ -37,6 +37,19 @@ test "a member who asks for a long list many times at once holds nobody else up"
   })
 }
 
+test "a member may have eight requests open at once" {
+  with_server(() => {
+    ann = add_member("ann")
+    _ = tasks.map_index(10, i => {
+      if i == 0 { return hold_up_records(10s) }
+      wait(100ms * i)
+      expect ann.get("/life-list").status() == if i <= 8 { 200 } else { 429 }
+    })
+
+    expect ann.get("/life-list").status() == 200
+  })
+}
+
 test "no route lets one caller hold the others up" {
   with_server(() => {
     add_sample_rows()
