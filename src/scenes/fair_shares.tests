@@ -2,8 +2,12 @@
 import keys { KeyChecks }
 import tasks
 import server/scenarios { served_routes, wait }
+import server/test_db
 import ./every_route { add_sample_rows, sample_request }
-import ./helpers { add_account, add_member, hold_up_records, test_keys, with_server }
+import ./helpers {
+  Visit, add_site, add_species, join, submit, add_account, add_member, hold_up_records, test_keys,
+  with_server,
+}
 
 with scenarios
 with Keys, KeyChecks = test_keys()
@@ -62,5 +66,24 @@ test "no route lets one caller hold the others up" {
     }
 
     expect open_to_floods == []
+  })
+}
+
+// How much is stored so that writes can be repeated under their idempotency keys.
+fn bytes_kept() -> Int {
+  test_db.rows("select coalesce(length(response), 0) + coalesce(length(body), 0) from acted_once")
+    .sum(row => row[0]?.to_int() else panic("a length is a number"))
+}
+
+test "joining an outing again and again doesn't store a copy of the checklist each time" {
+  with_server(() => {
+    (ann, species) = (add_member("ann"), List.filled_by(20, i => add_species("Bird {i}")))
+    sent = submit(ann, Visit { site_id: add_site("Wood"), species, note_on_each: "n".repeat(1000) })
+    for key in ["a", "b", "c", "a"] {
+      joined = join(ann.with_header("idempotency-key", key), 1, sent.text_at("outing_code"))
+      expect joined.body == sent.body
+    }
+
+    expect bytes_kept() < 1000
   })
 }

@@ -46,7 +46,7 @@ pub fn add_site(name: Str, latitude: F64 = 52.0, longitude: F64 = 1.0) -> Int {
   admin().post("/sites", body.finish()).int_at("id")
 }
 
-data Seen is Json { species_id: Int }
+data Seen is Json { species_id: Int, note: Text? }
 
 // A checklist to send.
 pub data Visit {
@@ -55,6 +55,7 @@ pub data Visit {
   date: Text = "2027-03-01",
   is_complete: Bool = true,
   outing_code: Text? = none,
+  note_on_each: Text? = none,
 }
 
 pub fn Visit.body(self) -> Text {
@@ -63,7 +64,7 @@ pub fn Visit.body(self) -> Text {
     .put("date", @date)
     .put("is_complete", @is_complete)
     .put("outing_code", @outing_code)
-    .put("sightings", @species.map(species_id => Seen { species_id }))
+    .put("sightings", @species.map(species_id => Seen { species_id, note: @note_on_each }))
     .finish()
 }
 
