@@ -11,9 +11,11 @@ pub fn add_sample_rows() {
   _ = submit(bo, Visit { site_id, species: [add_species("Hoopoe", is_rare: true)] })
 }
 
-// The client has to be an admin. This gives them the records that the request needs.
+// The client has to be an admin. This gives them the records that the request needs, and
+// their checklist is far longer than any of the requests.
 pub fn sample_request(client: TestClient, method: Str, pattern: Str) -> Call {
-  own_checklist = submit(client, Visit { site_id: 1 }).int_at("id")
+  long = Visit { site_id: 1, species: [1], note_on_each: "🐦".repeat(1000) }
+  own_checklist = submit(client, long).int_at("id")
   expect client.post("/life-list", `{"species_ids":[1]}`).status() == 204
   id = if pattern.starts_with("/checklists") {
     own_checklist

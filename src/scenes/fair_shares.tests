@@ -87,3 +87,19 @@ test "joining an outing again and again doesn't store a copy of the checklist ea
     expect bytes_kept() < 1000
   })
 }
+
+test "what's kept for a repeat is in proportion to the request, on every route" {
+  with_server(() => {
+    add_sample_rows()
+    var costly = List<Text>()
+    for (method, pattern) in served_routes() {
+      var request = sample_request(add_account("eve", "admin"), method, pattern)
+      request.headers.push(("idempotency-key", "k"))
+      before = bytes_kept()
+      expect request.send().status() < 300
+      if bytes_kept() - before > 500 + 10 * request.body.size { costly.push("{method} {pattern}") }
+    }
+
+    expect costly == []
+  })
+}

@@ -81,8 +81,7 @@ test "no write is saved once its caller has lost the right to make it" {
         },
       )
 
-      expect (method, pattern, reply.status())
-        == (method, pattern, if loss == :token { 401 } else { 403 })
+      expect reply.status() == if loss == :token { 401 } else { 403 }
     }
   })
 }
