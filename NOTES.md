@@ -37,6 +37,8 @@ SPEC.md is a short brief, so these were decided here. The owner may want them ot
   site and the date. Two visits to a site on one day are two outings.
 - A checklist can't be edited, or taken out of an outing that it shares, even to join another (409).
   Its member deletes it and sends another.
+- A join that's repeated under its idempotency key shows the checklist as it is now. Other repeats
+  get the first reply.
 - A complete checklist may have no birds. One with a pending or rejected sighting still counts, as if
   that species hadn't been reported.
 - A checklist's date has to have begun somewhere on Earth.

@@ -111,7 +111,8 @@ reports than outings.
 - That a token or a role that's lost in the middle of a request stops it (8), on every write and on a
   search that's waiting. The compiler refuses a route that goes by sign-in alone, outside
   src/suggestions.stet.
-- That a flood of slow requests from one account, on any route, doesn't hold up another's (9).
+- That a flood of slow requests from one account, on any route, doesn't hold up another's (9),
+  and that what a write keeps for a repeat is in proportion to its request.
 - That members can't reach each other's records (7), and that racing or repeated writes stay correct.
 - Distances, a date's calendar day, finding a member's list and an area's history, a species' name in
   a reply, the order of a reply's species, roles, the quota and the queue for searches.

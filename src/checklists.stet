@@ -21,7 +21,9 @@ pub fn add_routes(edit router: http.Router<Bearer>) {
   router.change_after("POST /checklists", look_around, submit)
   router.query("GET /checklists", list_checklists)
   router.query("GET /checklists/:id", show_checklist)
-  router.change("PUT /checklists/:id/outing", join_outing)
+
+  // The reply may be thousands of times the size of the request, so it isn't kept for a repeat.
+  router.change_then("PUT /checklists/:id/outing", join_outing, find_checklist)
   router.change("DELETE /checklists/:id", delete_checklist)
 }
 
@@ -55,7 +57,11 @@ fn list_checklists(member: Member, edit tx: Tx, paging: owned.Wanted<100>) -> Pa
 }
 
 fn show_checklist(member: Member, edit tx: Tx, id: Int) -> Checklist {
-  summary = error.found(tx.find<Summary>(summaries(member), id))
+  error.found(find_checklist(member, edit tx, id))
+}
+
+fn find_checklist(member: Member, edit tx: Tx, id: Int) -> Checklist? {
+  summary = try tx.find<Summary>(summaries(member), id)
   sightings = tx.all<Sighting>("""
     select species_id, species.name, count, note, status
     from {access.own_sightings(member)} join {access.species()} on species.id = species_id
@@ -168,7 +174,12 @@ data Membership is Row { id: Int, outing_id: Int }
 
 // This is for companions who each sent a checklist before they swapped a code. If the
 // checklist would leave a companion behind, a rule in database.stet refuses with 409.
-fn join_outing(member: Member, edit tx: Tx, id: Int, joining: Joining) -> Checklist {
+fn join_outing(
+  member: Member,
+  edit tx: Tx,
+  id: Int,
+  joining: Joining,
+) -> http.Noted<db.NoNote, Int> {
   summary = error.found(tx.find<Summary>(summaries(member), id))
   outing_id = outings.find_to_join(edit tx, joining.outing_code, summary.site_id, summary.date)
 
@@ -176,7 +187,7 @@ fn join_outing(member: Member, edit tx: Tx, id: Int, joining: Joining) -> Checkl
   tx.save(access.own_checklists(member), before, Membership { id, outing_id })
   outings.withdraw_companions_verdicts(edit tx, outing_id)
   outings.delete_if_empty(edit tx, before.outing_id)
-  show_checklist(member, edit tx, id)
+  http.Noted { note: (), reply: id }
 }
 
 fn delete_checklist(member: Member, edit tx: Tx, id: Int) {
