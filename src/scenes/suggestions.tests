@@ -2,8 +2,8 @@ import keys { KeyChecks }
 import tasks
 import server/scenarios { Reply, set_peer, wait }
 import ./helpers {
-  Visit, add_member, add_site, add_species, admin, join, review, submit, submit_many, suggestions,
-  test_keys, with_server,
+  Visit, add_member, add_site, add_species, admin, hold_up_records, join, review, submit,
+  submit_many, suggestions, test_keys, with_server,
 }
 
 with scenarios
@@ -154,5 +154,26 @@ test "a member's searches take turns, and one that waits 20 s gives up" {
     })
 
     expect seconds.sorted() == [10, 20, 25, 30]
+  })
+}
+
+test "a search waits 20 s in all, behind its member's own and everyone else's" {
+  with_server(() => {
+    members = List.filled_by(7, i => add_member("member {i}"))
+    _ = add_site("Marsh")
+
+    // Six slow searches take every turn. The seventh member then sends two.
+    _ = tasks.map_index(9, i => {
+      if i == 0 { return hold_up_records(28s) }
+      wait(500ms * i)
+      start = Clock.now()
+      status = suggestions(members[min(i - 1, 6)]).status()
+      if i <= 6 {
+        expect status == 200
+      } else {
+        expect (Clock.now() - start).seconds() == 20
+        expect status == 503
+      }
+    })
   })
 }
