@@ -27,7 +27,7 @@ pub const first_admin_id = 1
 // Whose token a request has. Every token but the first admin's is stored, as its hash.
 pub type Bearer { account_id: Int, token_hash: [u8; 32]? }
 
-pub fn Bearer.account(self) -> Text { "{@account_id}" }
+fn Bearer.account(self) -> Text { "{@account_id}" }
 
 data TokenOwner is Row { id: Int, role: Role }
 

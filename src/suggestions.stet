@@ -71,25 +71,20 @@ data SiteSummary {
 SpeciesRate is Json { writes_null = true }
 SiteSummary is Json { writes_null = true }
 
+// A wide search of a busy region holds a database connection for seconds. This leaves most of the
+// connections for other routes.
+const most_at_once = 6
+
 // The caller is only admitted when their turn comes, since their role may have changed by then.
 fn suggest(by: SignedIn<Bearer>, request: http.Request, trip: Trip) -> Advice {
-  in_turn("suggestions for {by.id.account()}", 1, () => in_turn("suggestions", most_at_once, () => {
+  slots.run_when_free("suggestions", () => most_at_once, 20s, max_per_tenant: 1, () => {
     facts = db.snapshot(tx => {
       member = access.admit_member(by, edit tx)
       gather(edit tx, member, trip)
     })
 
     request.compute(() => advise(facts, trip.max_sites))
-  }))
-}
-
-// A wide search of a busy region holds a database connection for seconds. This leaves most of the
-// connections for other routes, and each member's searches run one at a time.
-const most_at_once = 6
-
-fn in_turn(queue: Str, size: Int, work: fn() -> Advice fails error.Error) -> Advice {
-  slots.run_when_free(queue, () => size, 20s, work)
-    else fail error.unavailable("Too many searches are waiting.")
+  }) else fail error.unavailable("Too many searches are waiting.")
 }
 
 // `counts` has an item for each of `nearby`, and `catalog` has each species that's in them.
