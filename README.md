@@ -62,7 +62,8 @@ The answer to `GET /suggestions` has:
   the others have the `expected_new_species` of a visit to that site alone.
 
 With a million checklists at 2,000 sites, a search took about 0.2 s for 50 km, and 2 s for all of
-them. The list of a member with 50,000 checklists adds about 2 s.
+them. The list of a member with 50,000 checklists adds about 2 s. A search of 9,000 sites with 500
+species each takes 10 to 20 s (slow/richest_region.py), and may stall its core for 0.3 s.
 
 ## What's proved, and what's tested
 The numbers are those of the rules in NOTES.md.

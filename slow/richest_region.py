@@ -8,7 +8,6 @@ It takes minutes, so the gate doesn't run it. After `stet build`, give it an emp
 import json
 import os
 import subprocess
-import tempfile
 import time
 import urllib.request
 from concurrent.futures import ThreadPoolExecutor
@@ -66,9 +65,7 @@ def search(member):
     assert sum(species["reports"] for species in advice["missing_species"]) == SITES * SPECIES_EACH
 
 
-log = tempfile.TemporaryFile("w+")
-env = {**os.environ, "ADMIN_TOKEN": ADMIN}
-server = subprocess.Popen([os.environ["PROGRAM"]], env=env, stderr=log)
+server = subprocess.Popen([os.environ["PROGRAM"]], env={**os.environ, "ADMIN_TOKEN": ADMIN})
 try:
     members = [add_member() for _ in range(3)]
     fill_region()
@@ -78,8 +75,3 @@ try:
 finally:
     server.terminate()
     server.wait()
-
-# A request that holds its core for 250 ms gets 500. The server logs one that comes near that.
-log.seek(0)
-warnings = [line for line in log if " a core " in line]
-assert not warnings, warnings

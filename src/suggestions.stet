@@ -15,7 +15,10 @@ import ./odds
 import ./planner { Stop }
 import ./rates { NearbySite }
 
-pub fn add_routes(edit router: http.Router<Bearer>) { router.read("GET /suggestions", suggest) }
+pub fn add_routes(edit router: http.Router<Bearer>) {
+  // Reading millions of tallies can take more than the usual 250 ms, and can't go in `compute`.
+  router.with(http.Options { cpu: 2s }, group => group.read("GET /suggestions", suggest))
+}
 
 type Radius = F64 where 0.0 <= it <= 500.0
 type StopCount = Int where 1 <= it <= 10
