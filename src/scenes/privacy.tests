@@ -119,6 +119,7 @@ fn set_up_member(name: Str) -> Customer {
       "/accounts/*", "/sightings/*", "POST /species", "PUT /species/:id", "POST /sites",
       "PUT /sites/:id",
     ],
+    refused: [(reviewer, "/accounts/*"), (reviewer, "POST PUT PATCH DELETE /species/*")],
   }
 }
 
