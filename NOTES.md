@@ -10,12 +10,22 @@ SPEC.md is a short brief, so these were decided here. The owner may want them ot
 - **Does a complete checklist count if its only bird is protected?** Yes, exactly as an empty one
   does. Leaving it out would change the counts that members see, and so give the bird away.
 - **How do we know that a reviewer wasn't there?** They have no checklist in that outing. One who
-  never sends theirs, or deletes it, is taken to have been elsewhere.
+  never sends theirs, or deletes it, is taken to have been elsewhere, and may then confirm a
+  companion's bird. The alternative is to remember who has ever had a checklist in an outing.
+- **Should a rejection outlast its checklist?** It doesn't. A member who deletes the checklist and sends
+  it again starts afresh, so a species that isn't unusual counts again at once. The alternative is to
+  remember each member's rejections, and hold such a sighting.
+- **Should moving a site reopen its sightings?** It doesn't, and its history moves with it. So a
+  reviewer can report a bird at a remote site, move the site, and have it count with no review. The
+  alternatives are to let only admins move a site that has outings, or to judge its sightings again.
+- **Should one member be able to make a site known?** They can, by five checklists, even on one day.
+  The alternative is to ask for several members or dates.
 - **Can two groups that each share a code become one outing?** Not in one step, since that would let
   one member move another's checklist. One group deletes its checklists and sends them again.
 - **Does a new protection take back what a member was told?** No. Their own earlier sighting keeps its
   status, which may show that others had reported the species while it was public.
 - **How do people join?** An admin adds each account and hands out its token. There's no sign-up.
+  Tokens outlast the admin who made them, so after demoting one, replace those that they've seen.
 
 ## Rules that must always hold
 1. Nothing that an ordinary member is told depends on anyone else's sighting of a protected species.
@@ -36,7 +46,8 @@ SPEC.md is a short brief, so these were decided here. The owner may want them ot
 - Checklists are one outing only if their members say so, by its code, and they have to agree on the
   site and the date. Two visits to a site on one day are two outings.
 - A checklist can't be edited, or taken out of an outing that it shares, even to join another (409).
-  Its member deletes it and sends another.
+  Its member deletes it and sends another, with the outing's code if it was shared. A code stops
+  working when its outing has no checklist left.
 - A join that's repeated under its idempotency key shows the checklist as it is now. Other repeats
   get the first reply.
 - A complete checklist may have no birds. One with a pending or rejected sighting still counts, as if
@@ -53,7 +64,10 @@ SPEC.md is a short brief, so these were decided here. The owner may want them ot
 - The rates for the whole radius include the outings at unknown sites.
 - A member may keep 50,000 checklists, each of up to 1,000 species. Requests that arrive together may
   go past the first of those, by fewer than 8 for each copy of the server.
+- A request's body may be up to 2 MB, which limits how many long notes a checklist can have (413).
 - An account may have 8 requests open at once, on each copy of the server. Another gets 429.
 - A member's searches run one at a time, and six run at once in all. One that waits 20 s gets 503.
-- Species names are unique, whatever their case. Species, sites and accounts can't be deleted.
+  Those limits are for each copy of the server too.
+- Species names are unique, whatever their case, as the database's locale has it. Spaces and the way
+  that an accent is encoded still tell names apart. Species, sites and accounts can't be deleted.
 - The first admin signs in only with ADMIN_TOKEN, and can't be demoted.

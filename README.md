@@ -49,7 +49,7 @@ may. A `?` marks what can be left out.
 
 A list comes in pages: pass its `next` as `after`. To retry a write safely, send an `idempotency-key`
 header. To share an outing, one person gives the others their checklist's `outing_code`, which they
-send with their own checklists, or afterward.
+send with their own checklists, or afterward. A client that has over 8 requests open gets 429.
 
 The answer to `GET /suggestions` has:
 - `suggestions`: the sites to visit, best first. `added_species` is how many new species a site is
@@ -109,11 +109,11 @@ reports than outings.
   Another test tries every route, including any that's added later. How long a reply takes isn't
   compared.
 - That a verdict is withdrawn, and the checklist taken, when its reviewer joins the outing (6).
-- That a token or a role that's lost in the middle of a request stops it (8), on every write and on a
-  search that's waiting. The compiler refuses a route that goes by sign-in alone, outside
-  src/suggestions.stet.
+- That no write is saved for a token or a role that was lost while it was being sent, and that a
+  waiting search goes by the new role (8). The compiler refuses a route that goes by sign-in alone,
+  outside src/suggestions.stet.
 - That a flood of slow requests from one account, on any route, doesn't hold up another's (9),
   and that what a write keeps for a repeat is in proportion to its request.
 - That members can't reach each other's records (7), and that racing or repeated writes stay correct.
-- Distances, a date's calendar day, finding a member's list and an area's history, a species' name in
-  a reply, the order of a reply's species, roles, the quota and the queue for searches.
+- Distances, a date's calendar day, finding a member's list and an area's history, a reply's date, its
+  species' names and marks of protection, their order, roles, the quota and the queue for searches.
