@@ -1,31 +1,7 @@
 # Notes
 
 ## Open questions
-SPEC.md is a short brief, so these were decided here. The owner may want them otherwise.
-- **What is a season?** The 21 days on each side of the date's place in the calendar, in every year.
-- **How few checklists are too few?** Under 5 complete outings at the site in that season.
-- **What is unusual?** A species that's marked rare or protected, or one that no complete
-  checklist has reported within 50 km in that season, although there were 20 or more such outings.
-- **Who isn't an ordinary member?** Reviewers and admins. Their suggestions include protected species.
-- **Does a complete checklist count if its only bird is protected?** Yes, exactly as an empty one
-  does. Leaving it out would change the counts that members see, and so give the bird away.
-- **How do we know that a reviewer wasn't there?** They have no checklist in that outing. One who
-  never sends theirs, or deletes it, is taken to have been elsewhere, and may then confirm a
-  companion's bird. The alternative is to remember who has ever had a checklist in an outing.
-- **Should a rejection outlast its checklist?** It doesn't. A member who deletes the checklist and sends
-  it again starts afresh, so a species that isn't unusual counts again at once. The alternative is to
-  remember each member's rejections, and hold such a sighting.
-- **Should moving a site reopen its sightings?** It doesn't, and its history moves with it. So a
-  reviewer can report a bird at a remote site, move the site, and have it count with no review. The
-  alternatives are to let only admins move a site that has outings, or to judge its sightings again.
-- **Should one member be able to make a site known?** They can, by five checklists, even on one day.
-  The alternative is to ask for several members or dates.
-- **Can two groups that each share a code become one outing?** Not in one step, since that would let
-  one member move another's checklist. One group deletes its checklists and sends them again.
-- **Does a new protection take back what a member was told?** No. Their own earlier sighting keeps its
-  status, which may show that others had reported the species while it was public.
-- **How do people join?** An admin adds each account and hands out its token. There's no sign-up.
-  Tokens outlast the admin who made them, so after demoting one, replace those that they've seen.
+None.
 
 ## Rules that must always hold
 1. Nothing that an ordinary member is told depends on anyone else's sighting of a protected species.
@@ -41,6 +17,26 @@ SPEC.md is a short brief, so these were decided here. The owner may want them ot
 9. No one account can take all of the database's connections.
 
 ## Other rules
+- A season is the 21 days on each side of the date's place in the calendar, in every year.
+- A site has too few checklists if it has under 5 complete outings in that season. One member can
+  make it known, by five checklists, even on one day.
+- A species is unusual if it's marked rare or protected, or if no complete checklist has reported it
+  within 50 km in that season, although there were 20 or more such outings.
+- Reviewers and admins aren't ordinary members. Their suggestions include protected species.
+- A complete checklist whose only bird is protected counts exactly as an empty one does. Leaving it
+  out would change the counts that members see, and so give the bird away.
+- A reviewer wasn't there if they have no checklist in that outing. One who never sends theirs, or
+  deletes it, is taken to have been elsewhere, and may then confirm a companion's bird.
+- A rejection doesn't outlast its checklist. A member who deletes the checklist and sends it again
+  starts afresh, so a species that isn't unusual counts again at once.
+- Moving a site doesn't reopen its sightings, and its history moves with it. So a reviewer can report
+  a bird at a remote site, move the site, and have it count with no review.
+- Two groups that each share a code can't become one outing in one step, since that would let one
+  member move another's checklist. One group deletes its checklists and sends them again.
+- A new protection doesn't take back what a member was told. Their own earlier sighting keeps its
+  status, which may show that others had reported the species while it was public.
+- An admin adds each account and hands out its token. There's no sign-up. Tokens outlast the admin
+  who made them, so after demoting one, replace those that they've seen.
 - A shared outing counts if any of its checklists is complete, and reports each species that's on
   any of its complete ones. Companions don't see each other's checklists, or gain each other's birds.
 - Checklists are one outing only if their members say so, by its code, and they have to agree on the
