@@ -7,14 +7,18 @@ None.
 1. Nothing that an ordinary member is told depends on anyone else's sighting of a protected species.
 2. Only complete checklists count toward a reporting rate, above the line or below it.
 3. An outing counts once, however many people shared it.
-4. A site with too few checklists is marked unknown. It's never given a rate, and never suggested.
+4. A site with too few checklists is marked unknown. It's never given a rate, and never suggested,
+   however recent they are.
 5. I'm never sent after a bird that's already on my list, and each site that's suggested adds the
-   most that any site could to the ones before it.
+   most that any site could to the ones before it. With `recent_days`, that goes by chances.
 6. An unusual sighting counts toward no rate until a reviewer who wasn't there has confirmed it.
 7. No other member can read or change my checklists or my list.
 8. A request is carried out under its caller's token and role as they are then, and not as they were
    when it arrived.
 9. No one account can take all of the database's connections.
+10. Recent outings never work backward. One more at a known site never lowers the chance there of a
+    bird that it reports, and never raises the chance of one that it doesn't.
+11. Nothing in a search's reply depends on anyone else's pending or rejected sighting.
 
 ## Other rules
 - A season is the 21 days on each side of the date's place in the calendar, in every year.
@@ -22,7 +26,7 @@ None.
   make it known, by five checklists, even on one day.
 - A species is unusual if it's marked rare or protected, or if no complete checklist has reported it
   within 50 km in that season, although there were 20 or more such outings.
-- Reviewers and admins aren't ordinary members. Their suggestions include protected species.
+- Reviewers and admins aren't ordinary members. Their suggestions and news include protected species.
 - A complete checklist whose only bird is protected counts exactly as an empty one does. Leaving it
   out would change the counts that members see, and so give the bird away.
 - A reviewer wasn't there if they have no checklist in that outing. One who never sends theirs, or
@@ -67,3 +71,20 @@ None.
 - Species names are unique, whatever their case, as the database's locale has it. Spaces and the way
   that an accent is encoded still tell names apart. Species, sites and accounts can't be deleted.
 - The first admin signs in only with ADMIN_TOKEN, and can't be demoted.
+
+With `recent_days`:
+- It's a whole number from 1 to 21, and any other value gets 400, even an empty one. The recent days
+  are that many consecutive days, ending on the search's date.
+- A species' chance at a site is (reports + 4 × recent reports) ÷ (outings + 4 × recent outings).
+  Picks, gains and expected species go by chances. Counts, rates and `missing_species` don't.
+- A run is one year's unbroken stretch of the season's days, and may span New Year. A species is a
+  one-off at a site if all of its reports there are in one run, that run ended before the search's
+  date, and the site has outings in two or more other runs. Its chance there is 0, and that
+  suggestion leaves it out.
+- Outings after the search's date aren't recent, and aren't news. They still count toward chances,
+  runs and `last_reported`, as they do toward rates.
+- News is each species that isn't on my list and has an accepted or confirmed sighting within the
+  radius in the recent days, even on an incomplete checklist or at an unknown site. It gives the
+  latest such day, the first of that day's sites in `sites`, and how many outings count there on
+  later recent days. It never gives an observer, a number of birds or a note.
+- An incomplete checklist changes no chance, one-off or `last_reported`, and is never a miss.
