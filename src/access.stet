@@ -5,6 +5,7 @@ import error
 import json { Json }
 import keys
 import sql { Row }
+import time { Date }
 import uuid { Uuid }
 import server/auth
 import server/db { Tx }
@@ -252,10 +253,10 @@ pub fn judged_by_companions(outing_id: Int) -> sql.Writable<Sightings, sql.Every
 // These are everyone's rows, without the columns that say whose they are. package.stet lets only
 // rates.stet use them.
 
-pub data DatedOuting is Row { id: Int, site_id: Int, calendar_day: Int }
+pub data DatedOuting is Row { id: Int, site_id: Int, date: Date, calendar_day: Int }
 
 pub fn dated_outings() -> sql.Rows<DatedOuting> {
-  "select id, site_id, calendar_day from {Outings.rows()}"
+  "select id, site_id, date, calendar_day from {Outings.rows()}"
 }
 
 pub data CompleteChecklist is Row { id: Int, outing_id: Int }

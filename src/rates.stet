@@ -6,6 +6,7 @@ import server/row
 import ./access { DatedOuting, Member, Site }
 import ./counts { Counts, Tally }
 import ./geo { Point }
+import ./recency { DatedTally, RecentDays, Timeline }
 import ./season
 import ./unusual { History }
 
@@ -75,6 +76,75 @@ pub fn count(edit tx: Tx, member: Member, sites: [NearbySite], date: Date) -> Li
   site_ids.map(id => Counts {
     outings: outings_at.get(id) else 0,
     tallies: tallies_at.swap_remove(id) else [],
+  })
+}
+
+// The days are sent as numbers, since they may reach back to the year 0, which Postgres can't read.
+fn is_recent(days: RecentDays) -> sql.Fragment<DatedOuting> {
+  last = days.last.day_number()
+  "date - date '1970-01-01' between {last - days.count + 1} and {last}"
+}
+
+data DatedOutings is Row { site_id: Int, outings: Size, recent_outings: Size }
+
+data DatedReports is Row {
+  site_id: Int,
+  species_ids: List<Int>,
+  reports: List<Int>,
+  recent_reports: List<Int>,
+  last_reported: List<Date>,
+}
+
+fn DatedReports.tallies(self) -> List<DatedTally> {
+  List
+    .filled_by(@reports.size, i => DatedTally {
+      species_id: @species_ids[i],
+      reports: @reports[i],
+      recent_reports: @recent_reports[i],
+      last_reported: @last_reported[i],
+    })
+    .sorted_by(tally => tally.species_id)
+}
+
+// Counts as `count` does, and also reads the dates, which takes longer.
+pub fn timelines(
+  edit tx: Tx,
+  member: Member,
+  sites: [NearbySite],
+  days: RecentDays,
+) -> List<Timeline> {
+  site_ids = sites.map(nearby => nearby.site.id.value)
+  outings = outings_in_season(site_ids, days.last)
+  totals = tx.all<DatedOutings>("""
+    select site_id, count(distinct outing.id) as outings,
+      count(distinct outing.id) filter (where {is_recent(days)}) as recent_outings
+    from {outings} outing join {access.complete_checklists()} checklist on outing_id = outing.id
+    group by site_id
+    """)
+  reported = tx.all<DatedReports>("""
+    select site_id, array_agg(species_id) as species_ids, array_agg(reports) as reports,
+      array_agg(recent_reports) as recent_reports, array_agg(last_reported) as last_reported
+    from (
+      select site_id, species_id, count(distinct outing.id) as reports,
+        count(distinct outing.id) filter (where {is_recent(days)}) as recent_reports,
+        max(date) as last_reported
+      from {outings} outing
+      join {access.complete_checklists()} checklist on outing_id = outing.id
+      join {access.trusted_sightings(member)} sighting on checklist_id = checklist.id
+      group by site_id, species_id
+    ) tally
+    group by site_id
+    """)
+
+  totals_at = Map.of(totals, total => (total.site_id, total))
+  var tallies_at = Map.of(reported, site => (site.site_id, site.tallies()))
+  site_ids.map(id => {
+    total = totals_at.get(id) else return Timeline { outings: 0, recent_outings: 0, tallies: [] }
+    Timeline {
+      outings: total.outings,
+      recent_outings: total.recent_outings,
+      tallies: tallies_at.swap_remove(id) else [],
+    }
   })
 }
 

@@ -14,6 +14,7 @@ import ./life_list
 import ./odds
 import ./planner { Stop }
 import ./rates { NearbySite }
+import ./recency { DayCount, RecentDays, Timeline }
 
 pub fn add_routes(edit router: http.Router<Bearer>) {
   // Reading millions of tallies can take more than the usual 250 ms, and can't go in `compute`.
@@ -31,6 +32,11 @@ data Trip is http.Query {
   max_sites: StopCount = 3,
 }
 
+// This is apart from Trip, where an empty value is the same as none. Here it gets 400.
+data Recency { recent_days: DayCount? = none }
+Recency is http.Query { null_is_none = false }
+
+// An optional field is only sent with `recent_days`, unless its record writes null.
 data Advice is Json {
   date: Date,
   expected_new_species: F64,
@@ -44,11 +50,18 @@ data Suggestion {
   name: Text,
   distance_km: F64,
   outings: Int,
+  recent_outings: Int?,
   added_species: F64,
   species: List<Prospect>,
 }
 
-data Prospect { rate: format.Flat<SpeciesRate>, added_chance: F64 }
+data Prospect {
+  rate: format.Flat<SpeciesRate>,
+  added_chance: F64,
+  recent_reports: Int?,
+  chance: F64?,
+  last_reported: Date?,
+}
 
 data SpeciesRate {
   species_id: Int,
@@ -79,36 +92,45 @@ SiteSummary is Json { writes_null = true }
 const most_at_once = 6
 
 // The caller is only admitted when their turn comes, since their role may have changed by then.
-fn suggest(by: SignedIn<Bearer>, request: http.Request, trip: Trip) -> Advice {
+fn suggest(by: SignedIn<Bearer>, request: http.Request, trip: Trip, recency: Recency) -> Advice {
   slots.run_when_free("suggestions", () => most_at_once, 20s, max_per_tenant: 1, () => {
     facts = db.snapshot(tx => {
       member = access.admit_member(by, edit tx)
-      gather(edit tx, member, trip)
+      gather(edit tx, member, trip, recency.recent_days)
     })
 
     request.compute(() => advise(facts, trip.max_sites))
   }) else fail error.unavailable("Too many searches are waiting.")
 }
 
-// `counts` has an item for each of `nearby`, and `catalog` has each species that's in them.
+// `counts` and any `timelines` have an item for each of `nearby`, and `catalog` has each species
+// that's in them.
 data Facts {
   date: Date,
   nearby: List<NearbySite>,
   counts: List<Counts>,
+  timelines: List<Timeline>?,
   seen: Set<Int>,
   catalog: Map<Int, Species>,
 } where counts.size == nearby.size
 
-fn gather(edit tx: Tx, member: Member, trip: Trip) -> Facts {
+fn gather(edit tx: Tx, member: Member, trip: Trip, recent_days: DayCount?) -> Facts {
   // The planner gives a tie to the site that's listed first.
   claim if succeeds { rates.is_nearest_first(result.nearby) }
 
   date = trip.date else time.date(Clock.now())
   center = Point { latitude: trip.latitude, longitude: trip.longitude }
   nearby = rates.sites_near(edit tx, center, trip.radius_km)
-  counts = rates.count(edit tx, member, nearby, date)
+  recent = recent_days.map(count => RecentDays { count, last: date })
+  timelines = recent.map(days => rates.timelines(edit tx, member, nearby, days))
+  counts = match timelines {
+    some(sites) => sites.map(site => site.counts())
+    none => rates.count(edit tx, member, nearby, date)
+  }
+
   seen = life_list.species_ids(edit tx, member)
-  Facts { date, nearby, counts, seen, catalog: reported_species(edit tx, counts) }
+  catalog = reported_species(edit tx, counts)
+  Facts { date, nearby, counts, timelines, seen, catalog }
 }
 
 fn reported_species(edit tx: Tx, counts: [Counts]) -> Map<Int, Species> {
@@ -195,37 +217,55 @@ fn advise(facts: Facts, max_sites: StopCount) -> Advice {
 
   claim every site in result.sites { (site.expected_new_species is none) == (site.outings < 5) }
 
-  Facts { date, nearby, counts, seen, catalog } = facts
-  stops = planner.plan(counts, seen, max_sites)
+  Facts { date, nearby, counts, timelines, seen, catalog } = facts
+  weighed = timelines.map(sites => sites.map(site => site.weighed()))
+  chances = if weighed is some(sites) { sites[..] } else { counts[..] }
+  stops = planner.plan(chances, seen, max_sites)
   missing = pool(counts, seen)
   Advice {
     date,
     expected_new_species: from_billionths(stops.sum(stop => stop.gain)),
-    suggestions: stops.map(stop => describe_stop(stop, nearby[stop.at], catalog)),
+    suggestions: stops.map(stop => describe_stop(stop, facts)),
     missing_species: missing.tallies
       .sorted_by(tally => (-tally.reports, tally.species_id))
       .map(tally => describe_tally(tally, missing, catalog)),
     sites: List.filled_by(nearby.size, at => {
-      summarize(nearby[at], counts[at], planner.gain_alone(counts[at], seen))
+      summarize(nearby[at], counts[at], planner.gain_alone(chances[at], seen))
     }),
   }
 }
 
-fn describe_stop(stop: Stop, nearby: NearbySite, catalog: Map<Int, Species>) -> Suggestion {
-  claim shows_stop(result, stop, nearby.site)
+// The stop's own counts may have been weighed, so those that are shown come from the facts.
+fn describe_stop(stop: Stop, facts: Facts) -> Suggestion {
+  claim shows_stop(result, stop, facts.nearby[stop.at].site)
 
+  nearby = facts.nearby[stop.at]
   Suggestion {
     site_id: nearby.site.id.value,
     name: nearby.site.name,
     distance_km: to_one_place(nearby.distance_km),
-    outings: stop.site.outings,
+    outings: facts.counts[stop.at].outings,
+    recent_outings: facts.timelines.map(sites => sites[stop.at].recent_outings),
     added_species: from_billionths(stop.gain),
     species: stop.prospects
       .sorted_by(prospect => (-prospect.added_chance, prospect.tally.species_id))
-      .map(prospect => Prospect {
-        rate: format.Flat(describe_tally(prospect.tally, stop.site, catalog)),
-        added_chance: from_billionths(prospect.added_chance),
-      }),
+      .map(prospect => describe_prospect(prospect, stop, facts)),
+  }
+}
+
+fn describe_prospect(prospect: planner.Prospect, stop: Stop, facts: Facts) -> Prospect {
+  (species_id, counts) = (prospect.tally.species_id, facts.counts[stop.at])
+  tally = Tally { species_id, reports: counts.reports(species_id) }
+  dated = facts.timelines.map(
+    sites => sites[stop.at].tally(species_id) else panic("it was reported there")
+  )
+  chance = to_four_places(F64(prospect.tally.reports) / F64(stop.site.outings))
+  Prospect {
+    rate: format.Flat(describe_tally(tally, counts, facts.catalog)),
+    added_chance: from_billionths(prospect.added_chance),
+    recent_reports: dated?.recent_reports,
+    chance: if dated is none { none } else { chance },
+    last_reported: dated?.last_reported,
   }
 }
 

@@ -1,0 +1,47 @@
+// A species' chance at a site, which is like its rate but leans toward what's been seen lately.
+import time { Date }
+import ./counts { Counts, Tally }
+
+// With no more than this, the recent days are all in the season of the last of them.
+pub type DayCount = Int where 1 <= it <= 21
+
+// Consecutive days that end on `last`, which is the search's date.
+pub data RecentDays { count: DayCount, last: Date }
+
+// A recent outing weighs five times as much, so it's counted this many more times.
+const extra_weight = 4
+
+// `recent_reports` are among the `reports`.
+pub data DatedTally { species_id: Int, reports: Int, recent_reports: Int, last_reported: Date }
+
+// A site's counts in one season, with what a chance needs to know of their dates. There's one tally
+// for each species that was reported, in order of their ids.
+pub data Timeline { outings: Size, recent_outings: Size, tallies: List<DatedTally> }
+  where recent_outings <= outings
+    and tallies.all(tally => 1 <= tally.reports and 0 <= tally.recent_reports <= tally.reports)
+    and every i in 1..tallies.size { tallies[i - 1].species_id < tallies[i].species_id }
+
+pub fn Timeline.tally(self, species_id: Int) -> DatedTally? {
+  at = @tallies.partition_point(tally => tally.species_id < species_id)
+  if @tallies.get(at) is some(tally) and tally.species_id == species_id { tally } else { none }
+}
+
+pub fn Timeline.counts(self) -> Counts {
+  Counts {
+    outings: @outings,
+    tallies: @tallies.map(tally => Tally { species_id: tally.species_id, reports: tally.reports }),
+  }
+}
+
+// Returns counts whose rates are the site's chances, for the planner to go by. An unknown site has
+// no chances, and isn't weighed, since that could make it look known.
+pub fn Timeline.weighed(self) -> Counts {
+  if @outings < counts.min_outings { return @counts() }
+  Counts {
+    outings: @outings + extra_weight * @recent_outings,
+    tallies: @tallies.map(tally => Tally {
+      species_id: tally.species_id,
+      reports: tally.reports + extra_weight * tally.recent_reports,
+    }),
+  }
+}

@@ -1,0 +1,116 @@
+// Searches with `recent_days`. The numbered cases are those of the ticket that asked for it.
+import keys { KeyChecks }
+import server/scenarios { Reply, TestClient }
+import ./helpers {
+  Visit, add_member, add_site, add_species, submit, submit_many, suggestions, test_keys,
+  with_server,
+}
+
+with scenarios
+with Keys, KeyChecks = test_keys()
+
+const vagrant = 1
+const diver = 2
+const site_a = 1
+const site_b = 2
+
+// Bo sends the checklists, and Ann's list is empty.
+data Region { ann: TestClient, bo: TestClient }
+
+fn Region.outing(self, site_id: Int, date: Str, species: [Int] = []) {
+  _ = submit(@bo, Visit { site_id, date, species })
+}
+
+fn Region.search(self, recent_days: Int = 7, date: Str = "2026-01-07") -> Reply {
+  suggestions(@ann, "radius_km=50&date={date}&recent_days={recent_days}")
+}
+
+// A had a vagrant in 2019, and B has had a diver for the past two days.
+fn with_history(scene: fn(Region)) {
+  with_server(() => {
+    region = Region { ann: add_member("ann"), bo: add_member("bo") }
+    _ = (add_species("Vagrant"), add_species("Diver"), add_site("A", 52.1), add_site("B", 52.2))
+    submit_many(region.bo, 6, Visit { site_id: site_a, date: "2019-01-05", species: [vagrant] })
+    for date in ["2023-01-05", "2024-01-05"] { region.outing(site_a, date) }
+    for year in 2020..=2023 { region.outing(site_b, "{year}-01-05") }
+    for date in ["2026-01-05", "2026-01-06"] { region.outing(site_b, date, [diver]) }
+    scene(region)
+  })
+}
+
+// Lists each suggestion's species, as "B Diver 0.7143".
+fn chances(advice: Reply) -> List<Text> {
+  var lines = List<Text>()
+  for pick in 0..advice.int_at("suggestions.size") {
+    site = advice.text_at("suggestions.{pick}.name")
+    for line in 0..advice.int_at("suggestions.{pick}.species.size") {
+      at = "suggestions.{pick}.species.{line}"
+      lines.push("{site} {advice.text_at("{at}.name")} {advice.json_at("{at}.chance")}")
+    }
+  }
+
+  lines
+}
+
+test "case 1: a recent outing weighs five times as much, and the counts stay as they were" {
+  with_history(region => {
+    advice = region.search()
+    expect advice.json_at("suggestions.1")
+      == `{"site_id":2,"name":"B","distance_km":22.2,"outings":6,"recent_outings":2,`
+        + `"added_species":0.7143,"species":[{"species_id":2,"name":"Diver","is_protected":false,`
+        + `"reports":2,"outings":6,"rate":0.3333,"added_chance":0.7143,"recent_reports":2,`
+        + `"chance":0.7143,"last_reported":"2026-01-06"}]}`
+    expect advice.json_at("sites.1.expected_new_species") == "0.7143"
+    expect advice.int_at("sites.1.outings") == 6
+
+    plain = suggestions(region.ann, "radius_km=50&date=2026-01-07")
+    expect advice.json_at("missing_species") == plain.json_at("missing_species")
+    expect advice.json_at("missing_species.0")
+      == `{"species_id":1,"name":"Vagrant","is_protected":false,"reports":6,"outings":14,"rate":0.4286}`
+    for at, (name, added) in [("A", "0.75"), ("B", "0.3333")] {
+      expect plain.text_at("suggestions.{at}.name") == name
+      expect plain.json_at("suggestions.{at}.added_species") == added
+    }
+
+    for field in ["recent_outings", "recent_reports", "chance", "last_reported"] {
+      expect not plain.contains("\"{field}\"")
+    }
+  })
+}
+
+test "case 2: the recent days end on the search's date" {
+  with_history(region => {
+    expect chances(region.search(2)).has("B Diver 0.6")
+    expect chances(region.search(1)).has("B Diver 0.3333")
+
+    earlier = region.search(7, "2026-01-05")
+    expect chances(earlier).has("B Diver 0.6")
+    expect earlier.text_at("suggestions.1.species.0.last_reported") == "2026-01-06"
+  })
+}
+
+test "recent_days is a whole number from 1 to 21, on any date" {
+  with_history(region => {
+    for days in ["0", "22", "1.5", "-1", "", "week", "7&recent_days=0"] {
+      expect suggestions(region.ann, "radius_km=50&recent_days={days}").status() == 400
+    }
+
+    for date in ["0000-01-01", "0001-01-05", "9999-12-31", ""] {
+      expect region.search(21, date).status() == 200
+    }
+  })
+}
+
+test "a site with four outings is unknown, however recent they are" {
+  with_history(region => {
+    visit = Visit { site_id: add_site("C"), date: "2026-01-07", species: [diver] }
+    submit_many(region.bo, 4, visit)
+    expect region.search().json_at("sites.0")
+      == `{"site_id":3,"name":"C","distance_km":0,"outings":4,"status":"unknown",`
+        + `"expected_new_species":null}`
+    expect chances(region.search()).all(line => not line.starts_with("C"))
+
+    _ = submit(region.bo, visit)
+    expect chances(region.search())[0] == "C Diver 1"
+  })
+}
