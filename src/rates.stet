@@ -85,13 +85,14 @@ fn is_recent(days: RecentDays) -> sql.Fragment<DatedOuting> {
   "date - date '1970-01-01' between {last - days.count + 1} and {last}"
 }
 
-data DatedOutings is Row { site_id: Int, outings: Size, recent_outings: Size }
+data DatedOutings is Row { site_id: Int, outings: Size, recent_outings: Size, dates: List<Date> }
 
 data DatedReports is Row {
   site_id: Int,
   species_ids: List<Int>,
   reports: List<Int>,
   recent_reports: List<Int>,
+  first_reported: List<Date>,
   last_reported: List<Date>,
 }
 
@@ -101,6 +102,7 @@ fn DatedReports.tallies(self) -> List<DatedTally> {
       species_id: @species_ids[i],
       reports: @reports[i],
       recent_reports: @recent_reports[i],
+      first_reported: @first_reported[i],
       last_reported: @last_reported[i],
     })
     .sorted_by(tally => tally.species_id)
@@ -117,17 +119,19 @@ pub fn timelines(
   outings = outings_in_season(site_ids, days.last)
   totals = tx.all<DatedOutings>("""
     select site_id, count(distinct outing.id) as outings,
-      count(distinct outing.id) filter (where {is_recent(days)}) as recent_outings
+      count(distinct outing.id) filter (where {is_recent(days)}) as recent_outings,
+      array_agg(distinct date) as dates
     from {outings} outing join {access.complete_checklists()} checklist on outing_id = outing.id
     group by site_id
     """)
   reported = tx.all<DatedReports>("""
     select site_id, array_agg(species_id) as species_ids, array_agg(reports) as reports,
-      array_agg(recent_reports) as recent_reports, array_agg(last_reported) as last_reported
+      array_agg(recent_reports) as recent_reports,
+      array_agg(first_reported) as first_reported, array_agg(last_reported) as last_reported
     from (
       select site_id, species_id, count(distinct outing.id) as reports,
         count(distinct outing.id) filter (where {is_recent(days)}) as recent_reports,
-        max(date) as last_reported
+        min(date) as first_reported, max(date) as last_reported
       from {outings} outing
       join {access.complete_checklists()} checklist on outing_id = outing.id
       join {access.trusted_sightings(member)} sighting on checklist_id = checklist.id
@@ -139,10 +143,12 @@ pub fn timelines(
   totals_at = Map.of(totals, total => (total.site_id, total))
   var tallies_at = Map.of(reported, site => (site.site_id, site.tallies()))
   site_ids.map(id => {
-    total = totals_at.get(id) else return Timeline { outings: 0, recent_outings: 0, tallies: [] }
+    total = totals_at.get(id)
+      else return Timeline { outings: 0, recent_outings: 0, runs: 0, tallies: [] }
     Timeline {
       outings: total.outings,
       recent_outings: total.recent_outings,
+      runs: Set.of(total.dates.map(date => season.run_of(date, days.last))).size,
       tallies: tallies_at.swap_remove(id) else [],
     }
   })

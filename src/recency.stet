@@ -1,6 +1,7 @@
 // A species' chance at a site, which is like its rate but leans toward what's been seen lately.
 import time { Date }
 import ./counts { Counts, Tally }
+import ./season
 
 // With no more than this, the recent days are all in the season of the last of them.
 pub type DayCount = Int where 1 <= it <= 21
@@ -12,11 +13,18 @@ pub data RecentDays { count: DayCount, last: Date }
 const extra_weight = 4
 
 // `recent_reports` are among the `reports`.
-pub data DatedTally { species_id: Int, reports: Int, recent_reports: Int, last_reported: Date }
+pub data DatedTally {
+  species_id: Int,
+  reports: Int,
+  recent_reports: Int,
+  first_reported: Date,
+  last_reported: Date,
+}
 
-// A site's counts in one season, with what a chance needs to know of their dates. There's one tally
-// for each species that was reported, in order of their ids.
-pub data Timeline { outings: Size, recent_outings: Size, tallies: List<DatedTally> }
+// A site's counts in one season, with what a chance needs to know of their dates. It has outings in
+// `runs` of the season's runs. There's one tally for each species that was reported, in order of
+// their ids.
+pub data Timeline { outings: Size, recent_outings: Size, runs: Size, tallies: List<DatedTally> }
   where recent_outings <= outings
     and tallies.all(tally => 1 <= tally.reports and 0 <= tally.recent_reports <= tally.reports)
     and every i in 1..tallies.size { tallies[i - 1].species_id < tallies[i].species_id }
@@ -33,13 +41,19 @@ pub fn Timeline.counts(self) -> Counts {
   }
 }
 
+// This is a guess, since a scarce regular can look the same. The species' own run is one of `runs`.
+fn is_one_off(tally: DatedTally, runs: Int, searched: Date) -> Bool {
+  run = season.run_of(tally.last_reported, searched)
+  run == season.run_of(tally.first_reported, searched) and run < searched.year and runs >= 3
+}
+
 // Returns counts whose rates are the site's chances, for the planner to go by. An unknown site has
 // no chances, and isn't weighed, since that could make it look known.
-pub fn Timeline.weighed(self) -> Counts {
+pub fn Timeline.weighed(self, searched: Date) -> Counts {
   if @outings < counts.min_outings { return @counts() }
   Counts {
     outings: @outings + extra_weight * @recent_outings,
-    tallies: @tallies.map(tally => Tally {
+    tallies: @tallies.filter(tally => not is_one_off(tally, @runs, searched)).map(tally => Tally {
       species_id: tally.species_id,
       reports: tally.reports + extra_weight * tally.recent_reports,
     }),

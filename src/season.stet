@@ -25,3 +25,16 @@ pub fn days_around(middle: CalendarDay) -> List<Int> {
 
   days
 }
+
+// A run is one year's unbroken stretch of a season's days. It goes by the year of its middle day,
+// since it may span the new year. Returns the run that has `date`, in the season of `searched`.
+pub fn run_of(date: Date, searched: Date) -> Int {
+  ahead = calendar_day(date) - calendar_day(searched)
+  if ahead > days_each_side {
+    date.year + 1
+  } else if ahead < -days_each_side {
+    date.year - 1
+  } else {
+    date.year
+  }
+}

@@ -16,3 +16,17 @@ test "a season runs over the new year" {
   expect days.has(day_of("2019-12-17")) and not days.has(day_of("2019-12-16"))
   expect days.has(day_of("2024-01-28")) and not days.has(day_of("2024-01-29"))
 }
+
+test "each unbroken stretch of a season is one run, and the search is in its own year's" {
+  dates = Date { year: 2021, month: 1, day: 1 }.through(Date { year: 2026, month: 12, day: 31 })
+  for searched in dates.filter(date => date.year is 2023 | 2024) {
+    days = Set.of(days_around(calendar_day(searched)))
+    in_season = dates.filter(date => days.has(calendar_day(date)))
+    expect run_of(searched, searched) == searched.year
+    for at in 1..in_season.size {
+      (earlier, later) = (in_season[at - 1], in_season[at])
+      breaks = if earlier.plus_days(1) == later { 0 } else { 1 }
+      expect run_of(later, searched) == run_of(earlier, searched) + breaks
+    }
+  }
+}

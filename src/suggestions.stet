@@ -218,7 +218,7 @@ fn advise(facts: Facts, max_sites: StopCount) -> Advice {
   claim every site in result.sites { (site.expected_new_species is none) == (site.outings < 5) }
 
   Facts { date, nearby, counts, timelines, seen, catalog } = facts
-  weighed = timelines.map(sites => sites.map(site => site.weighed()))
+  weighed = timelines.map(sites => sites.map(site => site.weighed(date)))
   chances = if weighed is some(sites) { sites[..] } else { counts[..] }
   stops = planner.plan(chances, seen, max_sites)
   missing = pool(counts, seen)

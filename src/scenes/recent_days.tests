@@ -26,12 +26,12 @@ fn Region.search(self, recent_days: Int = 7, date: Str = "2026-01-07") -> Reply 
 }
 
 // A had a vagrant in 2019, and B has had a diver for the past two days.
-fn with_history(scene: fn(Region)) {
+fn with_history(last_visit_to_a: Str = "2024-01-05", scene: fn(Region)) {
   with_server(() => {
     region = Region { ann: add_member("ann"), bo: add_member("bo") }
     _ = (add_species("Vagrant"), add_species("Diver"), add_site("A", 52.1), add_site("B", 52.2))
     submit_many(region.bo, 6, Visit { site_id: site_a, date: "2019-01-05", species: [vagrant] })
-    for date in ["2023-01-05", "2024-01-05"] { region.outing(site_a, date) }
+    for date in ["2023-01-05", last_visit_to_a] { region.outing(site_a, date) }
     for year in 2020..=2023 { region.outing(site_b, "{year}-01-05") }
     for date in ["2026-01-05", "2026-01-06"] { region.outing(site_b, date, [diver]) }
     scene(region)
@@ -52,14 +52,18 @@ fn chances(advice: Reply) -> List<Text> {
   lines
 }
 
-test "case 1: a recent outing weighs five times as much, and the counts stay as they were" {
+test "case 1: this week's bird beats an old one-off, and the counts stay as they were" {
   with_history(region => {
     advice = region.search()
-    expect advice.json_at("suggestions.1")
+    expect advice.int_at("suggestions.size") == 1
+    expect advice.json_at("suggestions.0")
       == `{"site_id":2,"name":"B","distance_km":22.2,"outings":6,"recent_outings":2,`
         + `"added_species":0.7143,"species":[{"species_id":2,"name":"Diver","is_protected":false,`
         + `"reports":2,"outings":6,"rate":0.3333,"added_chance":0.7143,"recent_reports":2,`
         + `"chance":0.7143,"last_reported":"2026-01-06"}]}`
+    expect advice.json_at("sites.0")
+      == `{"site_id":1,"name":"A","distance_km":11.1,"outings":8,"status":"known",`
+        + `"expected_new_species":0}`
     expect advice.json_at("sites.1.expected_new_species") == "0.7143"
     expect advice.int_at("sites.1.outings") == 6
 
@@ -80,12 +84,70 @@ test "case 1: a recent outing weighs five times as much, and the counts stay as 
 
 test "case 2: the recent days end on the search's date" {
   with_history(region => {
-    expect chances(region.search(2)).has("B Diver 0.6")
-    expect chances(region.search(1)).has("B Diver 0.3333")
+    expect chances(region.search(2)) == ["B Diver 0.6"]
+    expect chances(region.search(1)) == ["B Diver 0.3333"]
 
     earlier = region.search(7, "2026-01-05")
-    expect chances(earlier).has("B Diver 0.6")
-    expect earlier.text_at("suggestions.1.species.0.last_reported") == "2026-01-06"
+    expect chances(earlier) == ["B Diver 0.6"]
+    expect earlier.text_at("suggestions.0.species.0.last_reported") == "2026-01-06"
+  })
+}
+
+test "case 3: a one-off takes outings in two other runs, and a run may span the new year" {
+  with_history("2022-12-20", region => {
+    advice = region.search()
+    expect chances(advice) == ["A Vagrant 0.75", "B Diver 0.7143"]
+    expect advice.text_at("suggestions.0.species.0.last_reported") == "2019-01-05"
+  })
+}
+
+test "case 4: a one-off's reports are all in one run" {
+  with_history(region => {
+    region.outing(site_a, "2018-12-28", [vagrant])
+    expect chances(region.search()) == ["B Diver 0.7143"]
+  })
+
+  with_history(region => {
+    region.outing(site_a, "2017-12-28", [vagrant])
+    expect chances(region.search()) == ["A Vagrant 0.7778", "B Diver 0.7143"]
+  })
+}
+
+test "case 8: a later pick adds its chance of what the earlier one may miss" {
+  with_history(region => {
+    site_d = add_site("D", 52.3)
+    for year in 2020..=2024 {
+      region.outing(site_d, "{year}-01-05", if year is 2022 | 2024 { [diver] } else { [] })
+    }
+
+    advice = region.search()
+    expect chances(advice) == ["B Diver 0.7143", "D Diver 0.4"]
+    expect advice.json_at("suggestions.1.species.0.added_chance") == "0.1143"
+    expect advice.json_at("expected_new_species") == "0.8286"
+
+    expect region.ann.post("/life-list", `{"species_ids":[2]}`).status() == 204
+    expect region.search().json_at("suggestions") == "[]"
+  })
+}
+
+test "a one-off's run has ended, and the site's other runs may come after the search" {
+  with_history(region => {
+    for date in ["2018-01-07", "2018-12-20", "2019-01-26"] {
+      expect chances(region.search(1, date))[0] == "A Vagrant 0.75"
+    }
+
+    expect chances(region.search(1, "2019-12-20")) == ["B Diver 0.3333"]
+  })
+}
+
+test "a one-off is left out at its own site alone, where other birds still count" {
+  with_history(region => {
+    for year in [2023, 2024] {
+      region.outing(site_a, "{year}-01-06", [diver])
+      region.outing(site_b, "{year}-01-06", [vagrant])
+    }
+
+    expect chances(region.search()) == ["B Diver 0.625", "B Vagrant 0.125", "A Diver 0.2"]
   })
 }
 
@@ -108,9 +170,9 @@ test "a site with four outings is unknown, however recent they are" {
     expect region.search().json_at("sites.0")
       == `{"site_id":3,"name":"C","distance_km":0,"outings":4,"status":"unknown",`
         + `"expected_new_species":null}`
-    expect chances(region.search()).all(line => not line.starts_with("C"))
+    expect chances(region.search()) == ["B Diver 0.7143"]
 
     _ = submit(region.bo, visit)
-    expect chances(region.search())[0] == "C Diver 1"
+    expect chances(region.search()) == ["C Diver 1"]
   })
 }
