@@ -8,6 +8,7 @@ limits src/main.stet
   // One file says which rows a statement can reach. Plain SQL can reach any (stet doc POSTGRES).
   only src/access may use server/tables
   only src/rates may use src/access.dated_outings, src/access.complete_checklists, src/access.trusted_sightings
+  only src/rates may use src/access.checklists_for_news
   nobody may use db.unchecked
 
   // Sign-in only says who a caller was when their request arrived. A handler takes a caller from

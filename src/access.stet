@@ -249,7 +249,7 @@ pub fn judged_by_companions(outing_id: Int) -> sql.Writable<Sightings, sql.Every
     """)
 }
 
-// ## What rates are made of
+// ## What rates and news are made of
 // These are everyone's rows, without the columns that say whose they are. package.stet lets only
 // rates.stet use them.
 
@@ -263,6 +263,13 @@ pub data CompleteChecklist is Row { id: Int, outing_id: Int }
 
 pub fn complete_checklists() -> sql.Rows<CompleteChecklist> {
   Checklists.whole().any_owner_read<CompleteChecklist>("is_complete")
+}
+
+pub data AnyChecklist is Row { id: Int, outing_id: Int }
+
+// These include the incomplete ones, so no rate or chance may be counted from them.
+pub fn checklists_for_news() -> sql.Rows<AnyChecklist> {
+  Checklists.whole().any_owner_read<AnyChecklist>("true")
 }
 
 pub data TrustedSighting is Row { checklist_id: Int, species_id: Int }

@@ -154,6 +154,38 @@ pub fn timelines(
   })
 }
 
+// `misses_since` is how many outings count at the site on later recent days.
+pub data LastSeen is Row { species_id: Int, date: Date, site_id: Int, misses_since: Int }
+
+// Finds where each species was last seen in the recent days, on a checklist that's complete or not.
+// If that day it was at several sites, this takes the first of those given.
+pub fn last_seen(
+  edit tx: Tx,
+  member: Member,
+  sites: [NearbySite],
+  days: RecentDays,
+) -> List<LastSeen> {
+  site_ids = sites.map(nearby => nearby.site.id.value)
+  outings = outings_in_season(site_ids, days.last).where("{is_recent(days)}")
+  tx.all<LastSeen>("""
+    select species_id, latest.date, latest.site_id, coalesce(sum(later.outings), 0)::bigint as misses_since
+    from (
+      select distinct on (species_id) species_id, date, site_id
+      from {outings} outing
+      join unnest({site_ids}::bigint[]) with ordinality given (site_id, place) using (site_id)
+      join {access.checklists_for_news()} checklist on outing_id = outing.id
+      join {access.trusted_sightings(member)} sighting on checklist_id = checklist.id
+      order by species_id, date desc, place
+    ) latest
+    left join (
+      select site_id, date, count(distinct outing.id) as outings
+      from {outings} outing join {access.complete_checklists()} checklist on outing_id = outing.id
+      group by site_id, date
+    ) later on later.site_id = latest.site_id and later.date > latest.date
+    group by species_id, latest.date, latest.site_id
+    """)
+}
+
 // Finds which of some species have been reported around a site, in the season of `date`. It stops
 // counting outings once the area is known to be well watched.
 pub fn history(edit tx: Tx, member: Member, site: Site, date: Date, species_ids: [Int]) -> History {

@@ -13,7 +13,7 @@ import ./geo { Latitude, Longitude, Point }
 import ./life_list
 import ./odds
 import ./planner { Stop }
-import ./rates { NearbySite }
+import ./rates { LastSeen, NearbySite }
 import ./recency { DayCount, RecentDays, Timeline }
 
 pub fn add_routes(edit router: http.Router<Bearer>) {
@@ -43,6 +43,7 @@ data Advice is Json {
   suggestions: List<Suggestion>,
   missing_species: List<SpeciesRate>,
   sites: List<SiteSummary>,
+  news: List<NewsItem>?,
 }
 
 data Suggestion {
@@ -83,6 +84,15 @@ data SiteSummary {
   expected_new_species: F64?,
 }
 
+data NewsItem {
+  species_id: Int,
+  name: Text,
+  is_protected: Bool,
+  date: Date,
+  site_id: Int,
+  misses_since: Int,
+}
+
 // What's unknown is sent as null.
 SpeciesRate is Json { writes_null = true }
 SiteSummary is Json { writes_null = true }
@@ -104,12 +114,13 @@ fn suggest(by: SignedIn<Bearer>, request: http.Request, trip: Trip, recency: Rec
 }
 
 // `counts` and any `timelines` have an item for each of `nearby`, and `catalog` has each species
-// that's in them.
+// that's in them or in `last_seen`.
 data Facts {
   date: Date,
   nearby: List<NearbySite>,
   counts: List<Counts>,
   timelines: List<Timeline>?,
+  last_seen: List<LastSeen>?,
   seen: Set<Int>,
   catalog: Map<Int, Species>,
 } where counts.size == nearby.size
@@ -128,13 +139,14 @@ fn gather(edit tx: Tx, member: Member, trip: Trip, recent_days: DayCount?) -> Fa
     none => rates.count(edit tx, member, nearby, date)
   }
 
+  last_seen = recent.map(days => rates.last_seen(edit tx, member, nearby, days))
   seen = life_list.species_ids(edit tx, member)
-  catalog = reported_species(edit tx, counts)
-  Facts { date, nearby, counts, timelines, seen, catalog }
+  catalog = reported_species(edit tx, counts, last_seen else [])
+  Facts { date, nearby, counts, timelines, last_seen, seen, catalog }
 }
 
-fn reported_species(edit tx: Tx, counts: [Counts]) -> Map<Int, Species> {
-  var ids = Set<Int>()
+fn reported_species(edit tx: Tx, counts: [Counts], last_seen: [LastSeen]) -> Map<Int, Species> {
+  var ids = Set.of(last_seen.map(last => last.species_id))
   for site in counts { ids.extend(site.tallies.map(tally => tally.species_id)) }
   found = tx.all<Species>("select * from {access.species()} where id = any({ids.keys()})")
   Map.of(found, species => (species.id.value, species))
@@ -217,7 +229,7 @@ fn advise(facts: Facts, max_sites: StopCount) -> Advice {
 
   claim every site in result.sites { (site.expected_new_species is none) == (site.outings < 5) }
 
-  Facts { date, nearby, counts, timelines, seen, catalog } = facts
+  Facts { date, nearby, counts, timelines, last_seen, seen, catalog } = facts
   weighed = timelines.map(sites => sites.map(site => site.weighed(date)))
   chances = if weighed is some(sites) { sites[..] } else { counts[..] }
   stops = planner.plan(chances, seen, max_sites)
@@ -232,6 +244,7 @@ fn advise(facts: Facts, max_sites: StopCount) -> Advice {
     sites: List.filled_by(nearby.size, at => {
       summarize(nearby[at], counts[at], planner.gain_alone(chances[at], seen))
     }),
+    news: last_seen.map(all => describe_news(all, seen, catalog)),
   }
 }
 
@@ -297,6 +310,24 @@ fn summarize(nearby: NearbySite, counts: Counts, gain: Int?) -> SiteSummary {
     status: if counts.is_known() { :known } else { :unknown },
     expected_new_species: gain.map(billionths => from_billionths(billionths)),
   }
+}
+
+fn describe_news(all: [LastSeen], seen: Set<Int>, catalog: Map<Int, Species>) -> List<NewsItem> {
+  all
+    .filter(last => not seen.has(last.species_id))
+    .sorted_by(last => (-last.date.day_number(), last.species_id))
+    .map(last => {
+      LastSeen { species_id, date, site_id, misses_since } = last
+      species = catalog.get(species_id) else panic("a sighting's species is in the same snapshot")
+      NewsItem {
+        species_id,
+        name: species.name,
+        is_protected: species.is_protected,
+        date,
+        site_id,
+        misses_since,
+      }
+    })
 }
 
 fn from_billionths(n: Int) -> F64 {

@@ -2,8 +2,8 @@
 import keys { KeyChecks }
 import server/scenarios { Reply, TestClient }
 import ./helpers {
-  Visit, add_member, add_site, add_species, submit, submit_many, suggestions, test_keys,
-  with_server,
+  Visit, add_member, add_reviewer, admin, review, add_site, add_species, submit, submit_many,
+  suggestions, test_keys, with_server,
 }
 
 with scenarios
@@ -52,6 +52,15 @@ fn chances(advice: Reply) -> List<Text> {
   lines
 }
 
+// Lists the news, as "Diver 2026-01-06 B 0". The last number is the misses since.
+fn news(advice: Reply) -> List<Text> {
+  List.filled_by(advice.int_at("news.size"), at => {
+    (name, date) = (advice.text_at("news.{at}.name"), advice.text_at("news.{at}.date"))
+    site = ["A", "B", "C"][advice.int_at("news.{at}.site_id") - 1]
+    "{name} {date} {site} {advice.int_at("news.{at}.misses_since")}"
+  })
+}
+
 test "case 1: this week's bird beats an old one-off, and the counts stay as they were" {
   with_history(region => {
     advice = region.search()
@@ -66,6 +75,9 @@ test "case 1: this week's bird beats an old one-off, and the counts stay as they
         + `"expected_new_species":0}`
     expect advice.json_at("sites.1.expected_new_species") == "0.7143"
     expect advice.int_at("sites.1.outings") == 6
+    expect advice.json_at("news")
+      == `[{"species_id":2,"name":"Diver","is_protected":false,"date":"2026-01-06","site_id":2,`
+        + `"misses_since":0}]`
 
     plain = suggestions(region.ann, "radius_km=50&date=2026-01-07")
     expect advice.json_at("missing_species") == plain.json_at("missing_species")
@@ -76,7 +88,7 @@ test "case 1: this week's bird beats an old one-off, and the counts stay as they
       expect plain.json_at("suggestions.{at}.added_species") == added
     }
 
-    for field in ["recent_outings", "recent_reports", "chance", "last_reported"] {
+    for field in ["recent_outings", "recent_reports", "chance", "last_reported", "news"] {
       expect not plain.contains("\"{field}\"")
     }
   })
@@ -86,10 +98,12 @@ test "case 2: the recent days end on the search's date" {
   with_history(region => {
     expect chances(region.search(2)) == ["B Diver 0.6"]
     expect chances(region.search(1)) == ["B Diver 0.3333"]
+    expect region.search(1).json_at("news") == "[]"
 
     earlier = region.search(7, "2026-01-05")
     expect chances(earlier) == ["B Diver 0.6"]
     expect earlier.text_at("suggestions.0.species.0.last_reported") == "2026-01-06"
+    expect news(earlier) == ["Diver 2026-01-05 B 0"]
   })
 }
 
@@ -113,6 +127,63 @@ test "case 4: a one-off's reports are all in one run" {
   })
 }
 
+test "case 5: an incomplete checklist is news, and changes no chance or one-off" {
+  with_history(region => {
+    partial = Visit { site_id: site_a, date: "2026-01-03", species: [vagrant], is_complete: false }
+    _ = submit(region.bo, partial)
+    region.outing(site_a, "2026-01-03")
+    shared = Visit { site_id: site_a, date: "2026-01-04" }
+    code = submit(region.bo, shared).text_at("outing_code")
+    _ = submit(admin(), Visit { ..shared, outing_code: code })
+
+    // Neither of these is a miss.
+    _ = submit(region.bo, Visit { ..shared, is_complete: false })
+    region.outing(site_a, "2026-01-08")
+
+    expect chances(region.search()) == ["B Diver 0.7143"]
+    expect news(region.search()) == ["Diver 2026-01-06 B 0", "Vagrant 2026-01-03 A 1"]
+  })
+}
+
+test "case 6: news may be of an unknown site, and names the nearest on the latest day" {
+  with_history(region => {
+    submit_many(region.bo, 2, Visit {
+      site_id: add_site("C"),
+      date: "2026-01-06",
+      species: [diver],
+    })
+
+    advice = region.search()
+    expect advice.text_at("sites.0.name") == "C" and advice.text_at("sites.0.status") == "unknown"
+    expect chances(advice) == ["B Diver 0.7143"]
+    expect news(advice) == ["Diver 2026-01-06 C 0"]
+
+    region.outing(site_b, "2026-01-07", [diver])
+    expect news(region.search()) == ["Diver 2026-01-07 B 0"]
+    expect news(suggestions(region.ann, "radius_km=20&date=2026-01-07&recent_days=7"))
+      == ["Diver 2026-01-06 C 0"]
+  })
+}
+
+test "case 7: a pending bird is news to nobody, and a protected one only to reviewers" {
+  with_history(region => {
+    (rare, owl) = (add_species("Hoopoe", is_rare: true), add_species("Owl", is_protected: true))
+    region.outing(site_b, "2026-01-07", [rare, owl])
+    rae = add_reviewer("rae")
+    owl_sighting = rae.get("/sightings?species_id={owl}").int_at("items.0.id")
+    expect review(rae, owl_sighting, "confirmed").status() == 204
+
+    advice = region.search()
+    expect chances(advice) == ["B Diver 0.5263"] and news(advice) == ["Diver 2026-01-06 B 1"]
+    expect not advice.contains("Hoopoe") and not advice.contains("Owl")
+
+    raes = suggestions(rae, "radius_km=50&date=2026-01-07&recent_days=7")
+    expect chances(raes) == ["B Diver 0.5263", "B Owl 0.2632"]
+    expect news(raes) == ["Owl 2026-01-07 B 0", "Diver 2026-01-06 B 1"]
+    expect raes.json_at("news.0.is_protected") == "true" and not raes.contains("Hoopoe")
+  })
+}
+
 test "case 8: a later pick adds its chance of what the earlier one may miss" {
   with_history(region => {
     site_d = add_site("D", 52.3)
@@ -127,6 +198,7 @@ test "case 8: a later pick adds its chance of what the earlier one may miss" {
 
     expect region.ann.post("/life-list", `{"species_ids":[2]}`).status() == 204
     expect region.search().json_at("suggestions") == "[]"
+    expect region.search().json_at("news") == "[]"
   })
 }
 
@@ -175,4 +247,21 @@ test "a site with four outings is unknown, however recent they are" {
     _ = submit(region.bo, visit)
     expect chances(region.search()) == ["C Diver 1"]
   })
+}
+
+test "all 21 recent days count, over the new year and with or without a February 29" {
+  for (too_early, first, searched) in [
+    ("2025-12-17", "2025-12-18", "2026-01-07"),
+    ("2025-02-16", "2025-02-17", "2025-03-09"),
+    ("2024-02-17", "2024-02-18", "2024-03-09"),
+  ] {
+    with_history(region => {
+      (site_c, wren, teal) = (add_site("C"), add_species("Wren"), add_species("Teal"))
+      submit_many(region.bo, 5, Visit { site_id: site_c, date: too_early, species: [wren] })
+      submit_many(region.bo, 5, Visit { site_id: site_c, date: first, species: [teal] })
+      advice = suggestions(region.ann, "radius_km=1&date={searched}&recent_days=21")
+      expect advice.int_at("suggestions.0.recent_outings") == 5
+      expect news(advice) == ["Teal {first} C 0"]
+    })
+  }
 }
