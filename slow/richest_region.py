@@ -56,22 +56,25 @@ def fill_region():
     """)
 
 
-def search(member):
+def search(member, is_recent):
     start = time.monotonic()
-    trip = "latitude=2&longitude=2&radius_km=500&max_sites=10&date=2025-01-01"
-    advice = call(member, "GET", f"/suggestions?{trip}")
-    print(f"a search: {time.monotonic() - start:.1f} s", flush=True)
+    trip = "latitude=2&longitude=2&radius_km=500&max_sites=10&date=2024-01-01"
+    option = "&recent_days=21" if is_recent else ""
+    advice = call(member, "GET", f"/suggestions?{trip}{option}")
+    print(f"a search{' of recent days' if is_recent else ''}: {time.monotonic() - start:.1f} s", flush=True)
     assert len(advice["suggestions"]) == 10 and len(advice["sites"]) == SITES
     assert sum(species["reports"] for species in advice["missing_species"]) == SITES * SPECIES_EACH
+    assert len(advice.get("news", [])) == (SPECIES if is_recent else 0)
 
 
 server = subprocess.Popen([os.environ["PROGRAM"]], env={**os.environ, "ADMIN_TOKEN": ADMIN})
 try:
     members = [add_member() for _ in range(3)]
     fill_region()
-    search(members[0])
-    with ThreadPoolExecutor(len(members)) as pool:
-        list(pool.map(search, members))
+    for is_recent in [False, True]:
+        search(members[0], is_recent)
+        with ThreadPoolExecutor(len(members)) as pool:
+            list(pool.map(lambda member: search(member, is_recent), members))
 finally:
     server.terminate()
     server.wait()

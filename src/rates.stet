@@ -1,6 +1,6 @@
 // Counts what has been reported near a place, in a season.
 import sql { Row }
-import time { Date }
+import time { Date, DayNumber }
 import server/db { Tx }
 import server/row
 import ./access { DatedOuting, Member, Site }
@@ -80,9 +80,11 @@ pub fn count(edit tx: Tx, member: Member, sites: [NearbySite], date: Date) -> Li
 }
 
 // The days are sent as numbers, since they may reach back to the year 0, which Postgres can't read.
+// The column stands alone, so that Postgres can tell how many rows will match.
 fn is_recent(days: RecentDays) -> sql.Fragment<DatedOuting> {
   last = days.last.day_number()
-  "date - date '1970-01-01' between {last - days.count + 1} and {last}"
+  first = last - days.count + 1
+  "date between date '1970-01-01' + {first}::int and date '1970-01-01' + {last}::int"
 }
 
 data DatedOutings is Row { site_id: Int, outings: Size, recent_outings: Size, dates: List<Date> }
@@ -92,8 +94,8 @@ data DatedReports is Row {
   species_ids: List<Int>,
   reports: List<Int>,
   recent_reports: List<Int>,
-  first_reported: List<Date>,
-  last_reported: List<Date>,
+  first_reported: List<DayNumber>,
+  last_reported: List<DayNumber>,
 }
 
 fn DatedReports.tallies(self) -> List<DatedTally> {
@@ -129,12 +131,16 @@ pub fn timelines(
       array_agg(recent_reports) as recent_reports,
       array_agg(first_reported) as first_reported, array_agg(last_reported) as last_reported
     from (
-      select site_id, species_id, count(distinct outing.id) as reports,
-        count(distinct outing.id) filter (where {is_recent(days)}) as recent_reports,
-        min(date) as first_reported, max(date) as last_reported
-      from {outings} outing
-      join {access.complete_checklists()} checklist on outing_id = outing.id
-      join {access.trusted_sightings(member)} sighting on checklist_id = checklist.id
+      select site_id, species_id, count(*) as reports,
+        count(*) filter (where {is_recent(days)}) as recent_reports,
+        min(date) - date '1970-01-01' as first_reported,
+        max(date) - date '1970-01-01' as last_reported
+      from (
+        select distinct on (site_id, species_id, outing.id) site_id, species_id, date
+        from {outings} outing
+        join {access.complete_checklists()} checklist on outing_id = outing.id
+        join {access.trusted_sightings(member)} sighting on checklist_id = checklist.id
+      ) report
       group by site_id, species_id
     ) tally
     group by site_id
@@ -165,17 +171,22 @@ pub fn last_seen(
   sites: [NearbySite],
   days: RecentDays,
 ) -> List<LastSeen> {
+  // After a few searches Postgres would reuse a plan that expects ten sites, and is far too slow
+  // for thousands. This lasts until the snapshot ends.
+  _ = tx.one<Text>("select set_config('plan_cache_mode', 'force_custom_plan', true)")
+
   site_ids = sites.map(nearby => nearby.site.id.value)
   outings = outings_in_season(site_ids, days.last).where("{is_recent(days)}")
   tx.all<LastSeen>("""
     select species_id, latest.date, latest.site_id, coalesce(sum(later.outings), 0)::bigint as misses_since
     from (
-      select distinct on (species_id) species_id, date, site_id
+      select distinct on (species_id) species_id, date, ({site_ids}::bigint[])[min(place)] as site_id
       from {outings} outing
       join unnest({site_ids}::bigint[]) with ordinality given (site_id, place) using (site_id)
       join {access.checklists_for_news()} checklist on outing_id = outing.id
       join {access.trusted_sightings(member)} sighting on checklist_id = checklist.id
-      order by species_id, date desc, place
+      group by species_id, date
+      order by species_id, date desc
     ) latest
     left join (
       select site_id, date, count(distinct outing.id) as outings

@@ -1,5 +1,5 @@
 // A species' chance at a site, which is like its rate but leans toward what's been seen lately.
-import time { Date }
+import time { Date, DayNumber }
 import ./counts { Counts, Tally }
 import ./season
 
@@ -12,13 +12,14 @@ pub data RecentDays { count: DayCount, last: Date }
 // A recent outing weighs five times as much, so it's counted this many more times.
 const extra_weight = 4
 
-// `recent_reports` are among the `reports`.
+// `recent_reports` are among the `reports`. A search may hold millions of these, and a day's number
+// takes a third of the memory of a Date.
 pub data DatedTally {
   species_id: Int,
   reports: Int,
   recent_reports: Int,
-  first_reported: Date,
-  last_reported: Date,
+  first_reported: DayNumber,
+  last_reported: DayNumber,
 }
 
 // A site's counts in one season, with what a chance needs to know of their dates. It has outings in
@@ -43,8 +44,9 @@ pub fn Timeline.counts(self) -> Counts {
 
 // This is a guess, since a scarce regular can look the same. The species' own run is one of `runs`.
 fn is_one_off(tally: DatedTally, runs: Int, searched: Date) -> Bool {
-  run = season.run_of(tally.last_reported, searched)
-  run == season.run_of(tally.first_reported, searched) and run < searched.year and runs >= 3
+  run = season.run_of(Date.from_day_number(tally.last_reported), searched)
+  first_run = season.run_of(Date.from_day_number(tally.first_reported), searched)
+  run == first_run and run < searched.year and runs >= 3
 }
 
 // Returns counts whose rates are the site's chances, for the planner to go by. An unknown site has

@@ -18,7 +18,11 @@ import ./recency { DayCount, RecentDays, Timeline }
 
 pub fn add_routes(edit router: http.Router<Bearer>) {
   // Reading millions of tallies can take more than the usual 250 ms, and can't go in `compute`.
-  router.with(http.Options { cpu: 2s }, group => group.read("GET /suggestions", suggest))
+  // With their dates they take about 2.5 times the memory, so this has that much more than usual.
+  router.with(
+    http.Options { cpu: 2s, memory: 640 << 20 },
+    group => group.read("GET /suggestions", suggest),
+  )
 }
 
 type Radius = F64 where 0.0 <= it <= 500.0
@@ -278,7 +282,7 @@ fn describe_prospect(prospect: planner.Prospect, stop: Stop, facts: Facts) -> Pr
     added_chance: from_billionths(prospect.added_chance),
     recent_reports: dated?.recent_reports,
     chance: if dated is none { none } else { chance },
-    last_reported: dated?.last_reported,
+    last_reported: dated.map(each => Date.from_day_number(each.last_reported)),
   }
 }
 

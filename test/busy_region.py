@@ -15,6 +15,7 @@ ADMIN = "the-admin-token-of-this-script"
 CHECKLISTS = int(os.environ.get("CHECKLISTS", 20_000))
 SPECIES, SITES, MEMBERS, QUOTA = 11_000, 2_000, 16, 50_000
 WIDEST = "/suggestions?latitude=52&longitude=1&radius_km=500&max_sites=10&date=2025-05-15"
+RECENT = WIDEST.replace("2025", "2024") + "&recent_days=21"
 
 
 def call(token, method, path, body=None, expect=200):
@@ -90,6 +91,9 @@ def try_largest_requests(veteran, newcomer, collector):
     advice = timed("widest suggestions", lambda: call(newcomer, "GET", WIDEST))
     assert len(advice["suggestions"]) == 10 and len(advice["sites"]) == SITES
     assert all(species["species_id"] % 50 for species in advice["missing_species"])
+    lately = timed("with 21 recent days", lambda: call(newcomer, "GET", RECENT))
+    assert len(lately["suggestions"]) == 10 and lately["missing_species"] == advice["missing_species"]
+    assert lately["news"] and all(item["species_id"] % 50 for item in lately["news"])
     timed("suggestions within 50 km", lambda: call(newcomer, "GET", WIDEST.replace("500", "50")))
     assert timed("a veteran's", lambda: call(veteran, "GET", WIDEST))["suggestions"] == []
     timed("a veteran's life list", lambda: call(veteran, "GET", "/life-list"))
@@ -109,6 +113,7 @@ def try_largest_requests(veteran, newcomer, collector):
     everything = {"species_ids": list(range(1, SPECIES + 1))}
     timed("listing every species", lambda: call(collector, "POST", "/life-list", everything, 204))
     assert call(collector, "GET", WIDEST)["missing_species"] == []
+    assert call(collector, "GET", RECENT)["news"] == []
 
 
 def try_a_crowd(members):
@@ -127,6 +132,8 @@ def try_a_crowd(members):
         timed("checklists from a crowd", lambda: list(pool.map(send, members)))
         ask = lambda member: call(member, "GET", WIDEST)
         timed("widest suggestions for a crowd", lambda: list(pool.map(ask, members)))
+        ask = lambda member: call(member, "GET", RECENT)
+        timed("six with recent days at once", lambda: list(pool.map(ask, members[:6])))
     assert outings() == before + 1 + 5 * len(members)
 
 
