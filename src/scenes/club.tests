@@ -23,8 +23,11 @@ pub table Place | latitude: F64 | longitude: F64 {
 
 pub fn Place.id(self) -> Int { Int(self) + 1 }
 
+// `from_march_1` goes by a leap year's calendar.
 pub table Day     | date: Str    | from_march_1: Int {
   today           | "2027-03-01" | 0
+  yesterday       | "2027-02-28" | -2
+  last_week       | "2027-02-22" | -8
   years_ago       | "2020-03-20" | 19
   start_of_season | "2026-02-09" | -21
   just_too_late   | "2026-03-23" | 22
@@ -189,6 +192,28 @@ pub fn story(seed: Int, episodes: Size) -> List<Action> {
   var rng = random.new(u64(seed)), actions = List<Action>()
   for at in 0..episodes {
     actions += next_episode(edit rng, has_swifts: at >= episodes / 2)
+  }
+
+  actions
+}
+
+// Birds are scarce here, and outings are spread over the years, so some birds are one-offs and some
+// news is days old. Swifts only came years ago, and jays last week.
+pub fn quiet_story(seed: Int, episodes: Size) -> List<Action> {
+  var rng = random.new(u64(seed)), actions = List<Action>()
+  for _ in 0..episodes {
+    day = one_of(edit rng, Day.all.filter(each => each != :summer))
+    birds = Bird.all.filter(bird => match bird {
+      :swift => day == :years_ago
+      :jay => day == :last_week
+      else => rng.below(6) == 0
+    })
+
+    sent = Sent { ..next_sent(edit rng, has_swifts: false), day, birds: Set.of(birds) }
+    actions += [:send(sent), :judge(:sam, 0, sent.birds, rng.below(4) > 0)]
+    if rng.below(4) == 0 {
+      actions.push(:send_along(0, :rae, rng.below(2) == 0, sent.birds))
+    }
   }
 
   actions
