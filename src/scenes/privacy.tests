@@ -67,6 +67,7 @@ test "no route tells a member of a protected sighting" {
     // Ann's is the fifth outing, so the site is known until she joins Bo's.
     id = submit(ann, Visit { site_id }).int_at("id")
     expect suggestions(ann).text_at("sites.0.status") == "known"
+    expect suggestions(ann, "radius_km=50&recent_days=7").json_at("news") == "[]"
     expect join(ann, id, with_owl.text_at("outing_code")).status() == 200
     _ = submit(ann, Visit { site_id })
   })

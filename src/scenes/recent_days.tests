@@ -265,3 +265,70 @@ test "all 21 recent days count, over the new year and with or without a February
     })
   }
 }
+
+// Returns what a member and a reviewer are told, after some more checklists of each kind. They may
+// report a rare bird, which waits, and a vagrant, which is rejected.
+fn replies_after_checklists(has_doubtful_birds: Bool) -> List<Text> {
+  var replies = List<Text>()
+  with_history(region => {
+    (rae, rare) = (add_reviewer("rae"), add_species("Hoopoe", is_rare: true))
+    species: List<Int> = if has_doubtful_birds { [vagrant, rare] } else { [] }
+    for date in ["2021-01-05", "2026-01-04", "2026-01-07"] {
+      for (site_id, is_complete) in [(site_a, true), (site_b, true), (site_a, false)] {
+        _ = submit(region.bo, Visit { site_id, date, species, is_complete })
+      }
+    }
+
+    // The history has the first six.
+    vagrants = rae.get("/sightings?status=accepted&species_id={vagrant}")
+    ids = List.filled_by(vagrants.int_at("items.size"), at => vagrants.int_at("items.{at}.id"))
+    expect ids.size == if has_doubtful_birds { 15 } else { 6 }
+    for id in ids.sorted()[6..] {
+      expect review(rae, id, "rejected", was: "accepted").status() == 204
+    }
+
+    replies = [
+      region.search().body,
+      suggestions(rae, "radius_km=50&date=2026-01-07&recent_days=7").body,
+    ]
+  })
+
+  replies
+}
+
+test "nothing in the reply depends on others' pending or rejected sightings" {
+  expect replies_after_checklists(true) == replies_after_checklists(false)
+}
+
+// Returns the chance of a species at A, which is the only site in this radius.
+fn Region.chance_at_a(self, species_id: Int) -> F64 {
+  advice = suggestions(@ann, "radius_km=15&date=2026-01-07&recent_days=21")
+  if advice.int_at("suggestions.size") == 0 { return 0.0 }
+  for line in 0..advice.int_at("suggestions.0.species.size") {
+    at = "suggestions.0.species.{line}"
+    if advice.int_at("{at}.species_id") != species_id { continue }
+    return advice.json_at("{at}.chance").to_float() else panic("a chance is a number")
+  }
+
+  0.0
+}
+
+// The vagrant is a one-off already, or becomes one when A has a third run.
+test "one more recent outing never works backward" {
+  reports: List<List<Int>> = [[], [diver], [], [vagrant], [vagrant, diver], []]
+  first = each(0..reports.size)
+  with_history(each("2024-01-05", "2022-12-20"), region => {
+    for turn, date in ["2025-12-18", "2026-01-07", "2025-12-31", "2026-01-01"] {
+      species = reports[(first + turn) % reports.size]
+      before = [vagrant, diver].map(id => (id, region.chance_at_a(id)))
+      region.outing(site_a, date, species)
+      for (id, was) in before {
+        expect if species.has(id) {
+          region.chance_at_a(id) >= was
+        } else {
+          region.chance_at_a(id) <= was
+        }
+      }
+    }
+  })
+}

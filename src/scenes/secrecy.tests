@@ -59,7 +59,9 @@ fn World.act(edit self, edit club: Club, call: Call) {
 fn World.look_around(edit self, club: Club) {
   ann = club.client(:ann)
   for path in ["/life-list", "/checklists"] { @write_down(ann.get(path)) }
-  for member in [ann, club.visitor] { @write_down(suggestions(member)) }
+  for query in ["radius_km=50", "radius_km=50&recent_days=8"] {
+    for member in [ann, club.visitor] { @write_down(suggestions(member, query)) }
+  }
 }
 
 fn World.look_everywhere(edit self, edit club: Club) {
@@ -69,7 +71,9 @@ fn World.look_everywhere(edit self, edit club: Club) {
   }
 
   for query in ["radius_km=1", "radius_km=500&max_sites=1", "radius_km=500&date=2026-07-01"] {
-    for member in [ann, club.visitor] { @write_down(suggestions(member, query)) }
+    for option in ["", "&recent_days=21"] {
+      for member in [ann, club.visitor] { @write_down(suggestions(member, "{query}{option}")) }
+    }
   }
 
   for id in 1..=12 { @write_down(review(ann, id, "confirmed")) }
