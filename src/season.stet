@@ -29,6 +29,9 @@ pub fn days_around(middle: CalendarDay) -> List<Int> {
 // A run is one year's unbroken stretch of a season's days. It goes by the year of its middle day,
 // since it may span the new year. Returns the run that has `date`, in the season of `searched`.
 pub fn run_of(date: Date, searched: Date) -> Int {
+  // No day from three weeks before the search onward is in a run that had ended by then.
+  claim if date.day_number() > searched.day_number() - 21 { result >= searched.year }
+
   ahead = calendar_day(date) - calendar_day(searched)
   if ahead > days_each_side {
     date.year + 1

@@ -8,7 +8,7 @@ import server/http { SignedIn }
 import server/slots
 import server/verbs { Verbs }
 import ./access { Bearer, Member, Site, Species }
-import ./counts { Counts, Tally, pool }
+import ./counts { Counts, Tally, pool, reports_in }
 import ./geo { Latitude, Longitude, Point }
 import ./life_list
 import ./odds
@@ -119,7 +119,7 @@ fn suggest(by: SignedIn<Bearer>, request: http.Request, trip: Trip, recency: Rec
 
 // `counts` and any `timelines` have an item for each of `nearby`, and `catalog` has each species
 // that's in them or in `last_seen`.
-data Facts {
+type Facts {
   date: Date,
   nearby: List<NearbySite>,
   counts: List<Counts>,
@@ -128,6 +128,28 @@ data Facts {
   seen: Set<Int>,
   catalog: Map<Int, Species>,
 } where counts.size == nearby.size
+  claim if @timelines is some(sites) {
+    sites.size == @counts.size
+      and every at, site in sites { recency.has_same_counts(site, @counts[at]) }
+  }
+
+// Returns counts whose rates are each site's chances, or none if the search goes by plain rates.
+fn Facts.weighed(self) -> List<Counts>? {
+  claim match @timelines {
+    some(sites) => result is some(weighed)
+      and weighed.size == sites.size
+      and every at, site in sites {
+        if site.outings >= 5 {
+          recency.has_chances(site, weighed[at], @date)
+        } else {
+          weighed[at].outings < 5
+        }
+      }
+    none => result is none
+  }
+
+  @timelines.map(sites => sites.map(site => site.weighed(@date)))
+}
 
 fn gather(edit tx: Tx, member: Member, trip: Trip, recent_days: DayCount?) -> Facts {
   // The planner gives a tie to the site that's listed first.
@@ -159,32 +181,56 @@ fn reported_species(edit tx: Tx, counts: [Counts], last_seen: [LastSeen]) -> Map
 // ## What the reply has to show, for claims
 
 spec fn shows_tally(shown: SpeciesRate, tally: Tally, outings: Int) -> Bool {
-  shown.species_id == tally.species_id
-    and shown.reports == tally.reports
+  shows_rate(shown, tally.species_id, tally.reports, outings)
+}
+
+spec fn shows_rate(shown: SpeciesRate, species_id: Int, reports: Int, outings: Int) -> Bool {
+  shown.species_id == species_id
+    and shown.reports == reports
     and shown.outings == outings
     and match shown.rate {
-      some(rate) =>
-        outings >= 5 and identical(rate, to_four_places(F64(tally.reports) / F64(outings)))
+      some(rate) => outings >= 5 and identical(rate, to_four_places(F64(reports) / F64(outings)))
       none => outings < 5
     }
 }
 
-spec fn shows_prospect(shown: Prospect, prospect: planner.Prospect, outings: Int) -> Bool {
-  shows_tally(shown.rate.value, prospect.tally, outings)
+spec fn shows_prospect(
+  shown: Prospect,
+  prospect: planner.Prospect,
+  stop: Stop,
+  facts: Facts,
+) -> Bool {
+  species_id = prospect.tally.species_id
+  counts = facts.counts.get(stop.at) else return false
+  shows_rate(shown.rate.value, species_id, reports_in(counts.tallies, species_id), counts.outings)
     and identical(shown.added_chance, from_billionths(prospect.added_chance))
+    and match facts.timelines {
+      some(sites) => identical(
+        shown.chance,
+        some(to_four_places(F64(prospect.tally.reports) / F64(stop.site.outings))),
+      )
+        and any tally in sites[stop.at].tallies {
+          tally.species_id == species_id
+            and shown.recent_reports == tally.recent_reports
+            and shown.last_reported?.day_number() == tally.last_reported
+        }
+      none => shown.chance is none and shown.recent_reports is none and shown.last_reported is none
+    }
 }
 
-spec fn shows_stop(shown: Suggestion, stop: Stop, site: Site) -> Bool {
-  shown.site_id == site.id.value
-    and shown.name == site.name
-    and shown.outings == stop.site.outings
+spec fn shows_stop(shown: Suggestion, stop: Stop, facts: Facts) -> Bool {
+  nearby = facts.nearby.get(stop.at) else return false
+  shown.site_id == nearby.site.id.value
+    and shown.name == nearby.site.name
+    and shown.outings == facts.counts[stop.at].outings
+    and shown.recent_outings == facts.timelines.map(sites => sites[stop.at].recent_outings)
     and identical(shown.added_species, from_billionths(stop.gain))
     and shown.species.size == stop.prospects.size
     and (every line in shown.species {
-      any prospect in stop.prospects { shows_prospect(line, prospect, stop.site.outings) }
+      any prospect in stop.prospects { shows_prospect(line, prospect, stop, facts) }
     })
     and every prospect in stop.prospects {
-      any line in shown.species { shows_prospect(line, prospect, stop.site.outings) }
+      any line in shown.species { shows_prospect(line, prospect, stop, facts) }
     }
 }
 
@@ -209,19 +255,41 @@ spec fn shows_site(shown: SiteSummary, site: Site, counts: Counts, gain: Int?) -
     }
 }
 
+spec fn shows_last_seen(shown: NewsItem, last: LastSeen) -> Bool {
+  shown.species_id == last.species_id
+    and shown.date == last.date
+    and shown.site_id == last.site_id
+    and shown.misses_since == last.misses_since
+}
+
+spec fn shows_news(shown: [NewsItem], all: [LastSeen], seen: Set<Int>) -> Bool {
+  shown.size == all.count(last => not seen.has(last.species_id))
+    and (every item in shown {
+      not seen.has(item.species_id) and any last in all { shows_last_seen(item, last) }
+    })
+    and every last in all {
+      seen.has(last.species_id) or any item in shown { shows_last_seen(item, last) }
+    }
+}
+
 // ## The reply
 
 fn advise(facts: Facts, max_sites: StopCount) -> Advice {
-  spec planned = planner.plan(facts.counts, facts.seen, max_sites)
-  claim result.suggestions.size == planned.size and every turn, stop in planned {
-    shows_stop(result.suggestions[turn], stop, facts.nearby[stop.at].site)
-  }
+  spec by_chance = facts.weighed() else facts.counts
+  spec planned = planner.plan(by_chance, facts.seen, max_sites)
+  claim result.suggestions.size == planned.size
+    and every turn, stop in planned { shows_stop(result.suggestions[turn], stop, facts) }
 
   claim identical(result.expected_new_species, from_billionths(planned.sum(stop => stop.gain)))
   claim shows_totals(result.missing_species, pool(facts.counts, facts.seen))
   claim result.sites.size == facts.nearby.size and every at, shown in result.sites {
-    gain = planner.gain_alone(facts.counts[at], facts.seen)
+    gain = planner.gain_alone(by_chance[at], facts.seen)
     shows_site(shown, facts.nearby[at].site, facts.counts[at], gain)
+  }
+
+  claim match facts.last_seen {
+    some(all) => result.news is some(news) and shows_news(news, all, facts.seen)
+    none => result.news is none
   }
 
   // Nothing in the reply names a bird that's on the list, or sends anyone to an unknown site.
@@ -233,8 +301,8 @@ fn advise(facts: Facts, max_sites: StopCount) -> Advice {
 
   claim every site in result.sites { (site.expected_new_species is none) == (site.outings < 5) }
 
-  Facts { date, nearby, counts, timelines, last_seen, seen, catalog } = facts
-  weighed = timelines.map(sites => sites.map(site => site.weighed(date)))
+  Facts { date, nearby, counts, last_seen, seen, catalog, .. } = facts
+  weighed = facts.weighed()
   chances = if weighed is some(sites) { sites[..] } else { counts[..] }
   stops = planner.plan(chances, seen, max_sites)
   missing = pool(counts, seen)
@@ -254,7 +322,7 @@ fn advise(facts: Facts, max_sites: StopCount) -> Advice {
 
 // The stop's own counts may have been weighed, so those that are shown come from the facts.
 fn describe_stop(stop: Stop, facts: Facts) -> Suggestion {
-  claim shows_stop(result, stop, facts.nearby[stop.at].site)
+  claim shows_stop(result, stop, facts)
 
   nearby = facts.nearby[stop.at]
   Suggestion {
@@ -271,6 +339,8 @@ fn describe_stop(stop: Stop, facts: Facts) -> Suggestion {
 }
 
 fn describe_prospect(prospect: planner.Prospect, stop: Stop, facts: Facts) -> Prospect {
+  claim shows_prospect(result, prospect, stop, facts)
+
   (species_id, counts) = (prospect.tally.species_id, facts.counts[stop.at])
   tally = Tally { species_id, reports: counts.reports(species_id) }
   dated = facts.timelines.map(
@@ -317,6 +387,8 @@ fn summarize(nearby: NearbySite, counts: Counts, gain: Int?) -> SiteSummary {
 }
 
 fn describe_news(all: [LastSeen], seen: Set<Int>, catalog: Map<Int, Species>) -> List<NewsItem> {
+  claim shows_news(result, all, seen)
+
   all
     .filter(last => not seen.has(last.species_id))
     .sorted_by(last => (-last.date.day_number(), last.species_id))
