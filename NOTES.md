@@ -1,7 +1,9 @@
 # Notes
 
 ## Open questions
-None.
+- **Does rule 11 reach back to when a sighting was sent?** It's taken not to. A sighting may have been
+  accepted because an earlier one made its species usual in the area. If the earlier one is then
+  rejected, the later one still counts, and can be news. The alternative is to judge it again.
 
 ## Rules that must always hold
 1. Nothing that an ordinary member is told depends on anyone else's sighting of a protected species.

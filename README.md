@@ -33,7 +33,7 @@ may. A `?` marks what can be left out.
 
 | Who | Route | Takes |
 |-|-|-|
-| Member | `GET /suggestions` | `latitude`, `longitude`, `radius_km` (up to 500), `date?` (today in UTC), `max_sites?` (3, up to 10) |
+| Member | `GET /suggestions` | `latitude`, `longitude`, `radius_km` (up to 500), `date?` (today in UTC), `max_sites?` (3, up to 10), `recent_days?` (1 to 21) |
 | | `POST /checklists` | `site_id`, `date`, `is_complete`, `outing_code?`, and `sightings`, each with `species_id`, `count?` and `note?` |
 | | `GET /checklists`, `GET` or `DELETE /checklists/:id` | |
 | | `PUT /checklists/:id/outing` | `outing_code` |
@@ -61,9 +61,25 @@ The answer to `GET /suggestions` has:
 - `sites`: every site within the radius, nearest first. One with under 5 outings is `unknown`, and
   the others have the `expected_new_species` of a visit to that site alone.
 
+With `recent_days`, outings in that many days up to the search's date weigh five times as much. A
+species' `chance` at a site is (reports + 4 × recent reports) ÷ (outings + 4 × recent outings). The
+picks, `added_chance`, `added_species` and each `expected_new_species` then go by chances, while the
+counts, the rates, `missing_species` and which sites are unknown stay as they are. Also:
+- Each suggestion has `recent_outings`. Each of its species has `recent_reports`, `chance` and
+  `last_reported`, which is its latest report there in the season, even one after the search's date.
+- A *one-off* has no chance at its site, and that suggestion leaves it out. It's a species that was
+  only reported there in one past year's run of the season, although the site has outings in two or
+  more other runs. That's a guess: a scarce regular can look the same, and is then left out too.
+- `news` has each species that isn't on your list and was seen within the radius in the recent days,
+  even on an incomplete checklist or at an unknown site. An item has `species_id`, `name`,
+  `is_protected`, the latest `date`, the `site_id` of that day's nearest site, and `misses_since`,
+  which is how many outings count there on later recent days. The latest comes first.
+
 With a million checklists at 2,000 sites, a search took about 0.2 s for 50 km, and 2 s for all of
 them. The list of a member with 50,000 checklists adds about 2 s. A search of 9,000 sites with 500
 species each takes 10 to 20 s (slow/richest_region.py), and may stall its core for 0.3 s.
+With `recent_days`, those took about 0.5 s, 4 to 6 s and 14 to 21 s. The last needs 400 MB in place
+of 170 MB, and a search that would need over 640 MB gets 507.
 
 ## What's proved, and what's tested
 The numbers are those of the rules in NOTES.md.
@@ -76,12 +92,20 @@ The numbers are those of the rules in NOTES.md.
   rounded. Of sites that add exactly as much, the nearest is picked. The picks only stop short of
   `max_sites` when no site would add anything. That doesn't make the set the best possible as a whole.
 - The reply has those picks, in order. Each carries that site's own counts, for exactly the species
-  there that you lack. Its gains and chances are the formula's, and its rates are reports over
-  outings, to four places.
+  there that you lack, apart from one-offs. Its gains and chances are the formula's, and its rates
+  are reports over outings, to four places.
 - `missing_species` has exactly the species that you lack and some site reported, and its counts are
   the sums over all of the sites.
 - A site is `unknown`, and a rate or a site's expected species is null, exactly when it would rest
   on under 5 outings (4).
+- With `recent_days`, the picks and gains are proved in the same way, by chances. A known site's
+  chances are the formula's, or 0 for a one-off, and weighing never makes a site known (4).
+  No bird is a one-off if it was reported there in the 21 days up to the search, or later, or
+  if the site has outings in under three runs. The rest of what makes one is only tested.
+- By that formula, one more recent outing never lowers the chance of a bird that it reports, or
+  raises that of one that it doesn't (10). That it changes the counts as it should is only tested.
+- `news` has exactly the birds that were found in the recent days and aren't on your list, each
+  with the date, site and misses that were found. Finding them is only tested.
 - A season is the 21 calendar days on each side of a given one, even over the new year.
 - A sighting starts as pending exactly when it's unusual, given what was found of its area's history.
 
@@ -104,10 +128,13 @@ reports than outings.
   count, and that a shared outing counts once (2, 3, 6). A plain model predicts each call's status,
   a life list, each sighting's status, and the counts, order and gains of the suggestions. It's run
   on drawn actions, and on long stories that have to reach the rarer cases.
+- Which outings are recent, which run a date is in, which birds are one-offs, and finding and ordering
+  the news. The model predicts those too, and src/scenes/recent_days.tests has worked cases.
+- That others' pending and rejected sightings make no difference to a search's reply (11).
 - That protected species make no difference to what a member is sent (1). The same actions and
-  stories run with and without others' protected sightings, and a member's replies have to match.
-  Another test tries every route, including any that's added later. How long a reply takes isn't
-  compared.
+  stories run with and without others' protected sightings, and a member's replies have to match,
+  with `recent_days` and without. Another test tries every route, including any that's added later.
+  How long a reply takes isn't compared.
 - That a verdict is withdrawn, and the checklist taken, when its reviewer joins the outing (6).
 - That no write is saved for a token or a role that was lost while it was being sent, and that a
   waiting search goes by the new role (8). The compiler refuses a route that goes by sign-in alone,
