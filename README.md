@@ -78,8 +78,8 @@ counts, the rates, `missing_species` and which sites are unknown stay as they ar
 With a million checklists at 2,000 sites, a search took about 0.2 s for 50 km, and 2 s for all of
 them. The list of a member with 50,000 checklists adds about 2 s. A search of 9,000 sites with 500
 species each takes 10 to 20 s (slow/richest_region.py), and may stall its core for 0.3 s.
-With `recent_days`, those took about 0.5 s, 4 to 6 s and 14 to 21 s. The last needs 400 MB in place
-of 170 MB, and a search that would need over 640 MB gets 507.
+With `recent_days`, the three searches took about 0.5 s, 4 to 6 s and 14 to 21 s. The last needs
+400 MB in place of 170 MB, and a search that would need over 640 MB gets 507.
 
 ## What's proved, and what's tested
 The numbers are those of the rules in NOTES.md.
