@@ -1,9 +1,7 @@
 # Notes
 
 ## Open questions
-- **Does rule 11 reach back to when a sighting was sent?** It's taken not to. A sighting may have been
-  accepted because an earlier one made its species usual in the area. If the earlier one is then
-  rejected, the later one still counts, and can be news. The alternative is to judge it again.
+None.
 
 ## Rules that must always hold
 1. Nothing that an ordinary member is told depends on anyone else's sighting of a protected species.
@@ -33,6 +31,8 @@
   out would change the counts that members see, and so give the bird away.
 - A reviewer wasn't there if they have no checklist in that outing. One who never sends theirs, or
   deletes it, is taken to have been elsewhere, and may then confirm a companion's bird.
+- Rejecting one sighting doesn't reopen any other. One that was accepted because the rejected one had
+  made its species usual still counts, and can be news. Rule 11 doesn't reach back to that.
 - A rejection doesn't outlast its checklist. A member who deletes the checklist and sends it again
   starts afresh, so a species that isn't unusual counts again at once.
 - Moving a site doesn't reopen its sightings, and its history moves with it. So a reviewer can report
