@@ -1,7 +1,9 @@
 # Notes
 
 ## Open questions
-None.
+- **Does a confirmation outlast a correction?** It's taken to be of a bird at one site on one date.
+  So by rule 6, a confirmed sighting that's unusual at the new ones waits for a reviewer again, even
+  if it only moved by a day. The alternative lets a member take a confirmed rarity anywhere.
 
 ## Rules that must always hold
 1. Nothing that an ordinary member is told depends on anyone else's sighting of a protected species.
@@ -19,6 +21,9 @@ None.
 10. Recent outings never work backward. One more at a known site never lowers the chance there of a
     bird that it reports, and never raises the chance of one that it doesn't.
 11. Nothing in a search's reply depends on anyone else's pending or rejected sighting.
+12. A correction never changes which birds are on my checklist or on my list.
+13. A corrected outing is never counted at both its old and its new site or date.
+14. A correction that's refused changes nothing.
 
 ## Other rules
 - A season is the 21 days on each side of the date's place in the calendar, in every year.
@@ -47,17 +52,18 @@ None.
   any of its complete ones. Companions don't see each other's checklists, or gain each other's birds.
 - Checklists are one outing only if their members say so, by its code, and they have to agree on the
   site and the date. Two visits to a site on one day are two outings.
-- A checklist can't be edited, or taken out of an outing that it shares, even to join another (409).
-  Its member deletes it and sends another, with the outing's code if it was shared. A code stops
-  working when its outing has no checklist left.
-- A join that's repeated under its idempotency key shows the checklist as it is now. Other repeats
-  get the first reply.
+- A checklist's birds and completeness can't be edited. Nor can it be taken out of an outing that it
+  shares, even to join another (409). Its member deletes it and sends another, with the outing's code
+  if it was shared. A code stops working when its outing has no checklist left.
+- A join or a correction that's repeated under its idempotency key shows the checklist as it is now.
+  Other repeats get the first reply.
 - A complete checklist may have no birds. One with a pending or rejected sighting still counts, as if
   that species hadn't been reported.
 - A checklist's date has to have begun somewhere on Earth.
 - A member's list has every species on their checklists, complete or not, unless the sighting was
   rejected. Removing a species only undoes adding it by hand.
-- Whether a sighting is unusual is decided when it's sent. Protection applies to old sightings too.
+- Whether a sighting is unusual is decided when it's sent, and again when its own checklist is
+  corrected. Protection applies to old sightings too.
 - A reviewer may overrule any status, but not on an outing that they have a checklist in. If their
   checklist and the sighting come to share an outing later, the sighting goes back to pending.
 - Seasons go by a leap year's calendar, so February 29 is one of the 21 days in every year.
@@ -73,6 +79,18 @@ None.
 - Species names are unique, whatever their case, as the database's locale has it. Spaces and the way
   that an accent is encoded still tell names apart. Species, sites and accounts can't be deleted.
 - The first admin signs in only with ADMIN_TOKEN, and can't be demoted.
+
+Correcting a checklist's site or date:
+- It keeps its id, completeness, birds, counts and notes, and becomes a new outing with a new code.
+  That doesn't count toward the 50,000.
+- Someone else's checklist gets 404, whatever the caller's role. Then a site or a date that a new
+  checklist couldn't have gets 400, and then a shared checklist gets 409.
+- Sending the site and the date that it has gets 200 and changes nothing, even if it's shared.
+- An accepted or confirmed sighting goes to pending if it's unusual at the new site and date. The
+  checklist itself is left out of that area's history. Every other status stays, so a pending
+  sighting still waits where its species is usual, and a rejected one is still rejected.
+- A sighting that's then pending or rejected has a new id in the reviewers' lists. So a verdict from
+  a reviewer who only saw it at the old site and date gets 404.
 
 With `recent_days`:
 - It's a whole number from 1 to 21, and any other value gets 400, even an empty one. The recent days
