@@ -1,5 +1,5 @@
-// A checklist is what one member saw on one outing. It can't be edited, so what was counted or
-// reviewed is what they sent. To correct one, they delete it and send another.
+// A checklist is what one member saw on one outing. They may correct its site and date. Its birds
+// can't be edited, so to change those, they delete it and send another.
 import error
 import format
 import json { Json }
@@ -22,8 +22,10 @@ pub fn add_routes(edit router: http.Router<Bearer>) {
   router.query("GET /checklists", list_checklists)
   router.query("GET /checklists/:id", show_checklist)
 
-  // The reply may be thousands of times the size of the request, so it isn't kept for a repeat.
+  // These replies may be thousands of times the size of the request, so they aren't kept for a
+  // repeat.
   router.change_then("PUT /checklists/:id/outing", join_outing, find_checklist)
+  router.change_then("PUT /checklists/:id/visit", correct_visit, find_checklist)
   router.change("DELETE /checklists/:id", delete_checklist)
 }
 
@@ -99,7 +101,7 @@ fn look_around(member: Member, take _key: http.CallKey, new: NewChecklist) -> Su
   check_date(new.date, Clock.now())
   history = db.snapshot(tx => {
     check_quota(edit tx, member)
-    site = error.check_field("site_id", tx.find<Site>(access.sites(), new.site_id), "isn't a site")
+    site = known_site(edit tx, new.site_id)
     rates.history(
       edit tx,
       member,
@@ -139,6 +141,10 @@ fn check_date(date: Date, now: Moment) {
   if date.year == 0 {
     fail error.bad_request("There was no year 0.", code: "no_such_date")
   }
+}
+
+fn known_site(edit tx: Tx, site_id: Int) -> Site {
+  error.check_field("site_id", tx.find<Site>(access.sites(), site_id), "isn't a site")
 }
 
 fn check_quota(edit tx: Tx, member: Member) {
@@ -187,6 +193,25 @@ fn join_outing(
   tx.save(access.own_checklists(member), before, Membership { id, outing_id })
   outings.withdraw_companions_verdicts(edit tx, outing_id)
   outings.delete_if_empty(edit tx, before.outing_id)
+  http.Noted { note: (), reply: id }
+}
+
+data Visit is Json { site_id: Int, date: Date }
+
+// An outing never changes, so the checklist moves to a new one, and the old one goes with its code.
+fn correct_visit(member: Member, edit tx: Tx, id: Int, visit: Visit) -> http.Noted<db.NoNote, Int> {
+  summary = error.found(tx.find<Summary>(summaries(member), id))
+  if visit.site_id == summary.site_id and visit.date == summary.date {
+    return http.Noted { note: (), reply: id }
+  }
+
+  check_date(visit.date, Clock.now())
+  _ = known_site(edit tx, visit.site_id)
+
+  before = row.required(tx.find<Membership>(access.own_checklists(member), id))
+  outing_id = outings.start(edit tx, visit.site_id, visit.date)
+  tx.save(access.own_checklists(member), before, Membership { id, outing_id })
+  outings.delete_unless_shared(edit tx, before.outing_id)
   http.Noted { note: (), reply: id }
 }
 

@@ -41,3 +41,12 @@ pub fn withdraw_companions_verdicts(edit tx: Tx, id: Int) {
 pub fn delete_if_empty(edit tx: Tx, id: Int) {
   tx.execute("delete from {access.empty_outings()} where id = {id}")
 }
+
+// Call this after a correction has taken a checklist out of an outing. If it left a companion
+// there, this fails, which undoes the correction.
+pub fn delete_unless_shared(edit tx: Tx, id: Int) {
+  deleted = tx.execute_one<Int>("delete from {access.empty_outings()} where id = {id} returning id")
+  if deleted is none {
+    fail error.conflict("A shared outing can't be corrected.", code: "shared_outing")
+  }
+}

@@ -49,6 +49,7 @@ fn body_for(route: Str) -> Text {
       bos_code = test_db.rows("select code from outing where id = 1")[0][0]
       json.object().put("outing_code", bos_code).finish()
     }
+    "PUT /checklists/:id/visit" => `{"site_id":1,"date":"2027-02-28"}`
     "POST /life-list" => `{"species_ids":[1]}`
     "POST /accounts/:id/token" | "DELETE /checklists/:id" | "DELETE /life-list/:species_id" => "\{}"
     else => panic("add a body for {route}")

@@ -83,6 +83,11 @@ pub fn join(client: TestClient, checklist_id: Int, outing_code: Str) -> Reply {
   client.put("/checklists/{checklist_id}/outing", body)
 }
 
+pub fn correct(client: TestClient, checklist_id: Int, site_id: Int, date: Str) -> Reply {
+  body = json.object().put("site_id", site_id).put("date", date).finish()
+  client.put("/checklists/{checklist_id}/visit", body)
+}
+
 pub fn review(client: TestClient, sighting_id: Int, verdict: Str, was: Str = "pending") -> Reply {
   body = json.object().put("verdict", verdict).put("was", was).finish()
   client.post("/sightings/{sighting_id}/review", body)

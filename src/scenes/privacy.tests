@@ -4,8 +4,8 @@ import server/request_search
 import server/scenarios { TestClient }
 import server/two_worlds
 import ./helpers {
-  Visit, add_member, add_reviewer, add_site, add_species, admin, join, review, species_body, submit,
-  submit_many, suggestions, test_keys, with_server,
+  Visit, add_member, add_reviewer, add_site, add_species, admin, correct, join, review,
+  species_body, submit, submit_many, suggestions, test_keys, with_server,
 }
 
 with scenarios
@@ -105,6 +105,7 @@ fn set_up_member(name: Str) -> Customer {
     sent =
       member.post("/checklists", body.replace("}]", `,"count":2,"note":"` + name + `'s note"}]`))
     expect join(member, sent.int_at("id"), sent.text_at("outing_code")).status() == 200
+    expect correct(member, sent.int_at("id"), 1, "2027-02-28").status() == 200
   }
 
   id = reviewer.get("/sightings").int_at("items.0.id")

@@ -1,0 +1,194 @@
+// Correcting a checklist's site or date. The numbered cases are those of the ticket that asked for
+// it.
+import keys { KeyChecks }
+import server/scenarios { Reply, TestClient }
+import server/test_db
+import ./helpers {
+  Visit, add_member, add_reviewer, add_site, add_species, admin, correct, join, submit, submit_many,
+  suggestions, test_keys, try_submit, with_server,
+}
+
+with scenarios
+with Keys, KeyChecks = test_keys()
+
+const site_a = 1
+const site_b = 2
+
+// Ann's checklist is `id`. Bo sent the others, and Cy's list is empty.
+data Region { ann: TestClient, bo: TestClient, cy: TestClient, id: Int, first_code: Text }
+
+fn with_history(is_complete: Bool = true, scene: fn(Region)) {
+  with_server(() => {
+    (ann, bo, cy) = (add_member("ann"), add_member("bo"), add_member("cy"))
+    (diver, _, _) = (add_species("Diver"), add_site("A", 52.1), add_site("B", 52.2))
+    for site_id in [site_a, site_b] { submit_many(bo, 5, Visit { site_id, date: "2025-01-02" }) }
+    visit = Visit {
+      site_id: site_a,
+      species: [diver],
+      date: "2026-01-05",
+      is_complete,
+      note_on_each: "off the point",
+    }
+
+    sent = ann.post("/checklists", visit.body().replace("}]", `,"count":2}]`))
+    scene(Region { ann, bo, cy, id: sent.int_at("id"), first_code: sent.text_at("outing_code") })
+  })
+}
+
+fn Region.correct(self, site_id: Int, date: Str) -> Reply { correct(@ann, @id, site_id, date) }
+fn Region.checklist(self) -> Reply { @ann.get("/checklists/{@id}") }
+
+fn Region.search(self) -> Reply {
+  suggestions(@cy, "radius_km=50&date=2026-01-07&recent_days=7")
+}
+
+// Returns the outings at A and at B.
+fn Region.outings(self) -> (Int, Int) {
+  advice = @search()
+  (advice.int_at("sites.0.outings"), advice.int_at("sites.1.outings"))
+}
+
+// All that's stored of anyone's checklists.
+fn stored() -> List<List<Text?>> {
+  test_db.rows("""
+    select outing::text from outing union all select checklist::text from checklist
+    union all select sighting::text from sighting order by 1
+    """)
+}
+
+const news_at_b: Str = `[{"species_id":1,"name":"Diver","is_protected":false,"date":"2026-01-06","site_id":2,"misses_since":0}]`
+
+test "case 1: a corrected checklist belongs to its new site and date alone" {
+  with_history(region => {
+    at_first = region.search()
+    expect at_first.int_at("suggestions.size") == 1 and region.outings() == (6, 5)
+    expect at_first.text_at("suggestions.0.name") == "A"
+    expect at_first.json_at("suggestions.0.species.0.chance") == "0.5"
+
+    reply = region.correct(site_b, "2026-01-06")
+    code = reply.text_at("outing_code")
+    summary = `{"id":11,"site_id":2,"date":"2026-01-06","is_complete":true,"outing_code":"` + code
+    expect reply.status() == 200 and code != region.first_code
+    expect reply.body
+      == summary
+        + `","sightings":[{"species_id":1,"name":"Diver","count":2,"note":"off the point",`
+        + `"status":"accepted"}]}`
+    expect region.checklist().body == reply.body
+    expect region.ann.get("/checklists").json_at("items") == "[" + summary + `"}]`
+
+    advice = region.search()
+    expect advice.int_at("suggestions.size") == 1 and region.outings() == (5, 6)
+    expect advice.text_at("suggestions.0.name") == "B" and advice.json_at("news") == news_at_b
+    expect advice.json_at("suggestions.0.species.0.rate") == "0.1667"
+    expect advice.json_at("suggestions.0.species.0.chance") == "0.5"
+
+    accepted = add_reviewer("rae").get("/sightings?status=accepted")
+    expect accepted.int_at("items.size") == 1
+    expect ["species", "site", "date"].map(field => accepted.text_at("items.0.{field}"))
+      == ["Diver", "B", "2026-01-06"]
+  })
+}
+
+test "case 2: the old code stops working, and the new one can be shared" {
+  with_history(region => {
+    code = region.correct(site_b, "2026-01-06").text_at("outing_code")
+    as_it_was = Visit { site_id: site_a, date: "2026-01-05", outing_code: region.first_code }
+    expect try_submit(region.bo, as_it_was).status() == 400
+    _ = submit(region.bo, Visit { site_id: site_b, date: "2026-01-06", outing_code: code })
+    expect region.outings() == (5, 6)
+  })
+}
+
+test "case 3: a new date may be in another year, or another season" {
+  with_history(region => {
+    listed = region.ann.get("/life-list")
+    expect listed.text_at("items.0.name") == "Diver"
+
+    expect region.correct(site_a, "2025-01-05").status() == 200
+    advice = region.search()
+    expect region.outings() == (6, 5) and advice.json_at("news") == "[]"
+    expect advice.json_at("suggestions.0.species.0.chance") == "0.1667"
+    expect advice.text_at("suggestions.0.species.0.last_reported") == "2025-01-05"
+    expect region.ann.get("/life-list").body == listed.body
+
+    expect region.correct(site_a, "2025-06-05").status() == 200
+    expect region.outings() == (5, 5) and region.search().json_at("suggestions") == "[]"
+    expect region.ann.get("/life-list").body == listed.body
+  })
+}
+
+test "case 4: a corrected checklist can join its companion's outing" {
+  with_history(region => {
+    code = submit(region.bo, Visit { site_id: site_a, date: "2026-01-04" }).text_at("outing_code")
+    expect join(region.ann, region.id, code).status() == 409
+    expect region.correct(site_a, "2026-01-04").status() == 200 and region.outings() == (7, 5)
+    expect join(region.ann, region.id, code).status() == 200 and region.outings() == (6, 5)
+  })
+}
+
+test "case 5: a shared checklist can't be corrected, except to what it is" {
+  with_history(region => {
+    along = Visit { site_id: site_a, date: "2026-01-05", outing_code: region.first_code }
+    bos = submit(region.bo, Visit { ..along, is_complete: each(true, false) }).int_at("id")
+    before = stored()
+    for (member, id) in [(region.ann, region.id), (region.bo, bos)] {
+      refusal = correct(member, id, site_b, "2026-01-06")
+      expect refusal.status() == 409 and refusal.contains("shared_outing")
+      expect correct(member, id, site_a, "2026-01-05").text_at("outing_code") == region.first_code
+      expect stored() == before
+    }
+
+    // Once its companion has gone, it leaves nobody behind.
+    expect region.bo.delete("/checklists/{bos}").status() == 204
+    expect region.correct(site_b, "2026-01-06").status() == 200
+  })
+}
+
+test "case 6: an incomplete checklist stays incomplete, and its news moves" {
+  with_history(false, region => {
+    expect region.correct(site_b, "2026-01-06").json_at("is_complete") == "false"
+    expect region.outings() == (5, 5) and region.search().json_at("suggestions") == "[]"
+    expect region.search().json_at("news") == news_at_b
+  })
+}
+
+test "case 7: a correction that's refused changes nothing" {
+  with_history(region => {
+    (before, checklist, advice) = (stored(), region.checklist().body, region.search().body)
+    for (site_id, date) in [
+      (99, "2026-01-06"),
+      (site_b, "2027-03-04"),
+      (site_b, "2026-02-30"),
+      (site_b, "0000-01-01"),
+      (99, "2027-03-04"),
+    ] {
+      refusal = region.correct(site_id, date)
+      expect refusal.status() == 400
+      expect refusal.body == try_submit(region.ann, Visit { site_id, date }).body
+    }
+
+    for body in [`{"site_id":2}`, `{"date":"2026-01-06"}`] {
+      expect region.ann.put("/checklists/{region.id}/visit", body).status() == 400
+    }
+
+    for other in [region.bo, add_reviewer("rae"), admin()] {
+      expect correct(other, region.id, site_b, "2026-01-06").status() == 404
+      expect correct(other, region.id, site_a, "2026-01-05").status() == 404
+    }
+
+    expect correct(region.ann, 99, site_b, "2026-01-06").status() == 404
+    expect stored() == before
+    expect region.checklist().body == checklist and region.search().body == advice
+  })
+}
+
+test "the site and the date that a checklist has change nothing, but a new site alone does" {
+  with_history(region => {
+    before = stored()
+    same = region.correct(site_a, "2026-01-05")
+    expect same.status() == 200 and same.body == region.checklist().body and stored() == before
+
+    expect region.correct(site_b, "2026-01-05").text_at("outing_code") != region.first_code
+    expect region.outings() == (5, 6)
+  })
+}
