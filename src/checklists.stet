@@ -206,13 +206,34 @@ fn correct_visit(member: Member, edit tx: Tx, id: Int, visit: Visit) -> http.Not
   }
 
   check_date(visit.date, Clock.now())
-  _ = known_site(edit tx, visit.site_id)
+  site = known_site(edit tx, visit.site_id)
 
   before = row.required(tx.find<Membership>(access.own_checklists(member), id))
+  judge_again(edit tx, member, before, site, visit.date)
   outing_id = outings.start(edit tx, visit.site_id, visit.date)
   tx.save(access.own_checklists(member), before, Membership { id, outing_id })
   outings.delete_unless_shared(edit tx, before.outing_id)
   http.Noted { note: (), reply: id }
+}
+
+data Standing is Row { status: Status, species: Species }
+
+// A sighting was accepted or confirmed for one site and date, and may be unusual at another.
+fn judge_again(edit tx: Tx, member: Member, checklist: Membership, site: Site, date: Date) {
+  sightings = tx.all<Standing>("""
+    select status, species.*
+    from {access.own_sightings(member)} join {access.species()} on species.id = species_id
+    where checklist_id = {checklist.id}
+    """)
+  species_ids = sightings.map(sighting => sighting.species.id.value)
+  history = rates.history(edit tx, member, site, date, species_ids, checklist.outing_id)
+  held = sightings
+    .filter(each => unusual.corrected_status(each.status, each.species, history) == :pending)
+    .map(each => each.species.id.value)
+  tx.execute("""
+    update {access.own_sightings(member)} set status = 'pending', reviewer_id = null
+    where checklist_id = {checklist.id} and species_id = any({held})
+    """)
 }
 
 fn delete_checklist(member: Member, edit tx: Tx, id: Int) {

@@ -198,10 +198,19 @@ pub fn last_seen(
 }
 
 // Finds which of some species have been reported around a site, in the season of `date`. It stops
-// counting outings once the area is known to be well watched.
-pub fn history(edit tx: Tx, member: Member, site: Site, date: Date, species_ids: [Int]) -> History {
+// counting outings once the area is known to be well watched. An outing that's being corrected
+// is left out, or its birds would vouch for themselves.
+pub fn history(
+  edit tx: Tx,
+  member: Member,
+  site: Site,
+  date: Date,
+  species_ids: [Int],
+  without_outing: Int? = none,
+) -> History {
   area = sites_near(edit tx, site.point(), unusual.area_radius_km)
-  outings = outings_in_season(area.map(nearby => nearby.site.id.value), date)
+  var outings = outings_in_season(area.map(nearby => nearby.site.id.value), date)
+  if without_outing is some(id) { outings = outings.where("id <> {id}") }
   total = row.required(tx.one<Int>("""
     select count(*) from (
       select 1 from {outings} outing

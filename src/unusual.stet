@@ -32,3 +32,25 @@ pub fn first_status(species: Species, history: History) -> Status {
   is_surprise = history.outings >= well_watched and not history.reported.has(species.id.value)
   if is_surprise { :pending } else { :accepted }
 }
+
+// Returns a sighting's status once its checklist is corrected. `history` is that of the new area
+// and season.
+pub fn corrected_status(was: Status, species: Species, history: History) -> Status {
+  claim result
+    == if was != :rejected and first_status(species, history) == :pending { :pending } else { was }
+
+  // No bird joins or leaves its member's list.
+  claim (result == :rejected) == (was == :rejected)
+
+  // A correction is no way around a reviewer. What counts after one counted before, and would
+  // count on a new checklist.
+  claim if result is :accepted | :confirmed {
+    was == result and first_status(species, history) == :accepted
+  }
+
+  if was is :accepted | :confirmed and first_status(species, history) == :pending {
+    return :pending
+  }
+
+  was
+}

@@ -4,13 +4,14 @@ import keys { KeyChecks }
 import server/scenarios { Reply, TestClient }
 import server/test_db
 import ./helpers {
-  Visit, add_member, add_reviewer, add_site, add_species, admin, correct, join, submit, submit_many,
-  suggestions, test_keys, try_submit, with_server,
+  Visit, add_member, add_reviewer, add_site, add_species, admin, correct, join, review,
+  species_body, submit, submit_many, suggestions, test_keys, try_submit, with_server,
 }
 
 with scenarios
 with Keys, KeyChecks = test_keys()
 
+const diver = 1
 const site_a = 1
 const site_b = 2
 
@@ -20,7 +21,7 @@ data Region { ann: TestClient, bo: TestClient, cy: TestClient, id: Int, first_co
 fn with_history(is_complete: Bool = true, scene: fn(Region)) {
   with_server(() => {
     (ann, bo, cy) = (add_member("ann"), add_member("bo"), add_member("cy"))
-    (diver, _, _) = (add_species("Diver"), add_site("A", 52.1), add_site("B", 52.2))
+    _ = (add_species("Diver"), add_site("A", 52.1), add_site("B", 52.2))
     for site_id in [site_a, site_b] { submit_many(bo, 5, Visit { site_id, date: "2025-01-02" }) }
     visit = Visit {
       site_id: site_a,
@@ -190,5 +191,98 @@ test "the site and the date that a checklist has change nothing, but a new site 
 
     expect region.correct(site_b, "2026-01-05").text_at("outing_code") != region.first_code
     expect region.outings() == (5, 6)
+  })
+}
+
+// ## Reviews
+
+fn statuses(checklist: Reply) -> Text {
+  List
+    .filled_by(checklist.int_at("sightings.size"), at => checklist.text_at("sightings.{at}.status"))
+    .join(" ")
+}
+
+fn sighting_id(species_id: Int, status: Str = "pending") -> Int {
+  admin().get("/sightings?status={status}&species_id={species_id}").int_at("items.0.id")
+}
+
+// B's area then has this many complete outings in January, apart from Ann's.
+fn Region.watch(self, outings: Int) {
+  submit_many(@bo, outings - 10, Visit { site_id: site_b, date: "2025-01-03" })
+}
+
+test "a bird that's new to a well-watched area waits for a reviewer, and can't vouch for itself" {
+  with_history(region => {
+    region.watch(19)
+    expect statuses(region.correct(site_b, "2026-01-06")) == "accepted"
+
+    _ = submit(region.bo, Visit { site_id: site_b, date: "2025-01-03" })
+    expect statuses(region.correct(site_b, "2026-01-06")) == "accepted"
+    expect statuses(region.correct(site_a, "2026-01-06")) == "pending"
+    advice = region.search()
+    expect advice.json_at("missing_species") == "[]" and advice.json_at("news") == "[]"
+    expect region.outings() == (6, 15)
+
+    expect review(admin(), sighting_id(diver), "confirmed").status() == 204
+    expect region.search().int_at("missing_species.0.reports") == 1
+  })
+}
+
+test "a bird can't be brought in from a place or a season where nothing is unusual" {
+  with_history(region => {
+    region.watch(20)
+    (teal, remote) = (add_species("Teal"), add_site("Remote", 58.0))
+    for (site_id, date) in [(remote, "2026-01-06"), (site_b, "2026-07-01")] {
+      sent = submit(region.bo, Visit {
+        site_id,
+        date,
+        species: [diver, teal],
+        is_complete: each(true, false),
+      })
+
+      expect statuses(sent) == "accepted accepted"
+
+      // Ann's diver has made that one usual.
+      expect statuses(correct(region.bo, sent.int_at("id"), site_b, "2026-01-06"))
+        == "accepted pending"
+      expect not region.search().contains("Teal")
+    }
+  })
+}
+
+test "a correction reopens a confirmed rarity, and neither lifts a rejection nor ends a wait" {
+  with_history(region => {
+    region.watch(20)
+    (hoopoe, owl) = (add_species("Hoopoe", is_rare: true), add_species("Owl", is_protected: true))
+    (roller, teal, jay) =
+      (add_species("Roller", is_rare: true), add_species("Teal"), add_species("Jay"))
+    species = [hoopoe, owl, roller, teal, jay]
+    id = submit(region.bo, Visit { site_id: site_a, date: "2026-01-05", species }).int_at("id")
+    for bird in [hoopoe, owl, teal] {
+      expect review(admin(), sighting_id(bird), "confirmed").status() == 204
+    }
+
+    expect review(admin(), sighting_id(roller), "rejected").status() == 204
+    listed = region.bo.get("/life-list").body
+    expect statuses(correct(region.bo, id, site_a, "2026-01-05"))
+      == "confirmed confirmed rejected confirmed pending"
+
+    // Nobody has watched in July, so the teal and the jay aren't unusual then.
+    expect statuses(correct(region.bo, id, site_a, "2026-07-01"))
+      == "pending pending rejected confirmed pending"
+    expect statuses(correct(region.bo, id, site_b, "2026-01-06"))
+      == "pending pending rejected pending pending"
+    expect region.bo.get("/life-list").body == listed
+    expect admin().get("/sightings?site_id={site_b}").int_at("items.size") == 4
+    expect admin().get("/sightings?site_id={site_a}").int_at("items.size") == 0
+  })
+}
+
+test "a correction goes by how its species are marked now" {
+  with_history(region => {
+    is_rare = each(true, false)
+    marked = species_body("Diver", is_rare, is_protected: not is_rare)
+    expect admin().put("/species/{diver}", marked).status() == 200
+    expect statuses(region.correct(site_b, "2026-01-06")) == "pending"
   })
 }
