@@ -9,6 +9,7 @@ import uuid { Uuid }
 import server/db { Page, Tx }
 import server/http { Created }
 import server/owned
+import server/repeats
 import server/row
 import server/row_ids { Id }
 import server/verbs { Verbs }
@@ -22,10 +23,11 @@ pub fn add_routes(edit router: http.Router<Bearer>) {
   router.query("GET /checklists", list_checklists)
   router.query("GET /checklists/:id", show_checklist)
 
-  // These replies may be thousands of times the size of the request, so they aren't kept for a
-  // repeat.
+  // The reply may be thousands of times the size of the request, so it isn't kept for a repeat.
   router.change_then("PUT /checklists/:id/outing", join_outing, find_checklist)
-  router.change_then("PUT /checklists/:id/visit", correct_visit, find_checklist)
+
+  // So may this one, but `change_then` can't read ahead. So `correct` keeps the key itself.
+  router.change_after("PUT /checklists/:id/visit", plan_correction, correct, key: :ignored)
   router.change("DELETE /checklists/:id", delete_checklist)
 }
 
@@ -196,46 +198,6 @@ fn join_outing(
   http.Noted { note: (), reply: id }
 }
 
-data Visit is Json { site_id: Int, date: Date }
-
-// An outing never changes, so the checklist moves to a new one, and the old one goes with its code.
-fn correct_visit(member: Member, edit tx: Tx, id: Int, visit: Visit) -> http.Noted<db.NoNote, Int> {
-  summary = error.found(tx.find<Summary>(summaries(member), id))
-  if visit.site_id == summary.site_id and visit.date == summary.date {
-    return http.Noted { note: (), reply: id }
-  }
-
-  check_date(visit.date, Clock.now())
-  site = known_site(edit tx, visit.site_id)
-
-  before = row.required(tx.find<Membership>(access.own_checklists(member), id))
-  judge_again(edit tx, member, before, site, visit.date)
-  outing_id = outings.start(edit tx, visit.site_id, visit.date)
-  tx.save(access.own_checklists(member), before, Membership { id, outing_id })
-  outings.delete_unless_shared(edit tx, before.outing_id)
-  http.Noted { note: (), reply: id }
-}
-
-data Standing is Row { status: Status, species: Species }
-
-// A sighting was accepted or confirmed for one site and date, and may be unusual at another.
-fn judge_again(edit tx: Tx, member: Member, checklist: Membership, site: Site, date: Date) {
-  sightings = tx.all<Standing>("""
-    select status, species.*
-    from {access.own_sightings(member)} join {access.species()} on species.id = species_id
-    where checklist_id = {checklist.id}
-    """)
-  species_ids = sightings.map(sighting => sighting.species.id.value)
-  history = rates.history(edit tx, member, site, date, species_ids, checklist.outing_id)
-  held = sightings
-    .filter(each => unusual.corrected_status(each.status, each.species, history) == :pending)
-    .map(each => each.species.id.value)
-  tx.execute("""
-    update {access.own_sightings(member)} set status = 'pending', reviewer_id = null
-    where checklist_id = {checklist.id} and species_id = any({held})
-    """)
-}
-
 fn delete_checklist(member: Member, edit tx: Tx, id: Int) {
   outing_id = error.found(
     tx.execute_one<Int>(
@@ -243,4 +205,72 @@ fn delete_checklist(member: Member, edit tx: Tx, id: Int) {
     )
   )
   outings.delete_if_empty(edit tx, outing_id)
+}
+
+// ## Correcting
+
+data Visit is Json { site_id: Int, date: Date }
+data Correction { id: Int, visit: Visit, history: History, key: repeats.Key? }
+
+// This reads ahead of the change, for the same reason as `look_around`.
+fn plan_correction(
+  member: Member,
+  take _key: http.CallKey,
+  request: http.Request,
+  id: Int,
+  visit: Visit,
+) -> Correction {
+  history = db.snapshot(tx => {
+    own = error.found(tx.find<Membership>(access.own_checklists(member), id))
+    check_date(visit.date, Clock.now())
+    site = known_site(edit tx, visit.site_id)
+    species_ids =
+      tx.all<Int>("select species_id from {access.own_sightings(member)} where checklist_id = {id}")
+    rates.history(edit tx, member, site, visit.date, species_ids, without_outing: own.outing_id)
+  })
+
+  key = request.header("idempotency-key")
+    .map(text => repeats.key(request, "{member.id()}", text, compared: visit))
+  Correction { id, visit, history, key }
+}
+
+fn correct(member: Member, edit tx: Tx, correction: Correction) -> Checklist {
+  match tx.once(correction.key, same => move_checklist(member, edit same, correction)) {
+    :first(id) | :repeat(id) => show_checklist(member, edit tx, id)
+    :different => fail error.conflict("That key was for another request.", code: "key_reused")
+    :running => fail repeats.still_running()
+  }
+}
+
+// An outing never changes, so the checklist moves to a new one, and the old one goes with its code.
+// Returns the checklist's id.
+fn move_checklist(member: Member, edit tx: Tx, correction: Correction) -> Int {
+  (id, visit) = (correction.id, correction.visit)
+  summary = error.found(tx.find<Summary>(summaries(member), id))
+  if visit.site_id == summary.site_id and visit.date == summary.date { return id }
+
+  before = row.required(tx.find<Membership>(access.own_checklists(member), id))
+  outing_id = outings.start(edit tx, visit.site_id, visit.date)
+  tx.save(access.own_checklists(member), before, Membership { id, outing_id })
+  outings.delete_unless_shared(edit tx, before.outing_id)
+  judge_again(edit tx, member, id, correction.history)
+  id
+}
+
+data Standing is Row { status: Status, species: Species }
+
+// A sighting was accepted or confirmed for one site and date, and may be unusual at another.
+fn judge_again(edit tx: Tx, member: Member, checklist_id: Int, history: History) {
+  sightings = tx.all<Standing>("""
+    select status, species.*
+    from {access.own_sightings(member)} join {access.species()} on species.id = species_id
+    where checklist_id = {checklist_id}
+    """)
+  held = sightings
+    .filter(each => unusual.corrected_status(each.status, each.species, history) == :pending)
+    .map(each => each.species.id.value)
+  tx.execute("""
+    update {access.own_sightings(member)} set status = 'pending', reviewer_id = null
+    where checklist_id = {checklist_id} and species_id = any({held})
+    """)
 }

@@ -87,6 +87,13 @@ def checklist(species_ids, **more):
     return {"site_id": 1, "date": "2025-05-15", "is_complete": True, "sightings": sightings, **more}
 
 
+def correct(member, checklist_id, site_id=1, date="2025-05-16"):
+    visit = {"site_id": site_id, "date": date}
+    corrected = call(member, "PUT", f"/checklists/{checklist_id}/visit", visit)
+    assert (corrected["site_id"], corrected["date"]) == (site_id, date)
+    return corrected
+
+
 def try_largest_requests(veteran, newcomer, collector):
     advice = timed("widest suggestions", lambda: call(newcomer, "GET", WIDEST))
     assert len(advice["suggestions"]) == 10 and len(advice["sites"]) == SITES
@@ -105,6 +112,9 @@ def try_largest_requests(veteran, newcomer, collector):
         sighting["note"] = "n" * 1000
     sent = timed("longest checklist", lambda: call(collector, "POST", "/checklists", longest, 201))
     assert len(sent["sightings"]) == 1000
+    corrected = timed("correcting it", lambda: correct(collector, sent["id"]))
+    assert corrected["sightings"] == sent["sightings"]
+    timed("a veteran's correction", lambda: correct(veteran, 1, date="2025-11-01"))
     call(collector, "POST", "/checklists", checklist(range(1, 1002)), 400)
     for status in ["pending", "accepted"]:
         timed(f"{status} sightings", lambda: call(ADMIN, "GET", f"/sightings?status={status}"))
@@ -126,15 +136,22 @@ def try_a_crowd(members):
         for _ in range(5):
             call(member, "POST", "/checklists", checklist(range(1, 31)), 201)
 
+    # Each correction reads the history of the area that the others are writing to.
+    def send_and_correct(member):
+        for _ in range(3):
+            sent = call(member, "POST", "/checklists", checklist(range(1, 31), site_id=2), 201)
+            correct(member, sent["id"])
+
     before = outings()
     code = call(ADMIN, "POST", "/checklists", checklist([1]), 201)["outing_code"]
     with ThreadPoolExecutor(len(members)) as pool:
         timed("checklists from a crowd", lambda: list(pool.map(send, members)))
+        timed("corrections from a crowd", lambda: list(pool.map(send_and_correct, members)))
         ask = lambda member: call(member, "GET", WIDEST)
         timed("widest suggestions for a crowd", lambda: list(pool.map(ask, members)))
         ask = lambda member: call(member, "GET", RECENT)
         timed("six with recent days at once", lambda: list(pool.map(ask, members[:6])))
-    assert outings() == before + 1 + 5 * len(members)
+    assert outings() == before + 1 + (5 + 3) * len(members)
 
 
 def try_the_quota():
@@ -150,6 +167,7 @@ def try_the_quota():
     """)
     last = call(member, "POST", "/checklists", checklist([1]), 201)
     assert "quota" in json.dumps(call(member, "POST", "/checklists", checklist([1]), 409))
+    correct(member, last["id"])
     call(member, "DELETE", f"/checklists/{last['id']}", expect=204)
     call(member, "POST", "/checklists", checklist([1]), 201)
 

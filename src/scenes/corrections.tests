@@ -286,3 +286,50 @@ test "a correction goes by how its species are marked now" {
     expect statuses(region.correct(site_b, "2026-01-06")) == "pending"
   })
 }
+
+// ## Repeats and races
+
+test "a repeat doesn't undo a later correction, even if the first reply was lost" {
+  with_history(region => {
+    keyed = region.ann.with_header("idempotency-key", "k")
+    _ = simulate(only: [:lost_reply], () => correct(keyed, region.id, site_b, "2026-01-06"))
+    first = correct(keyed, region.id, site_b, "2026-01-06")
+    expect first.status() == 200 and first.int_at("site_id") == site_b
+
+    later = region.correct(site_a, "2026-01-04")
+    expect correct(keyed, region.id, site_b, "2026-01-06").body == later.body
+    expect region.checklist().body == later.body
+
+    expect region.ann.delete("/checklists/{region.id}").status() == 204
+    expect correct(keyed, region.id, site_b, "2026-01-06").status() == 404
+  })
+}
+
+test "a key is for one request, and is its member's own" {
+  with_history(region => {
+    keyed = region.ann.with_header("idempotency-key", "k")
+    other = submit(region.ann, Visit { site_id: site_a }).int_at("id")
+    expect correct(keyed, region.id, site_b, "2026-01-06").status() == 200
+    before = stored()
+    for refusal in [
+      correct(keyed, region.id, site_b, "2026-01-07"),
+      correct(keyed, other, site_b, "2026-01-06"),
+    ] {
+      expect refusal.status() == 409 and refusal.contains("key_reused")
+    }
+
+    expect stored() == before
+    expect correct(region.bo.with_header("idempotency-key", "k"), 1, site_b, "2026-01-06").status()
+      == 200
+  })
+}
+
+test "an odd key means what it does on other routes" {
+  with_history(region => {
+    keyed = region.ann.with_header("idempotency-key", each("", "a b", "é", "k".repeat(20_000)))
+    dates = ["2026-01-03", "2026-01-04"]
+    sent = dates.map(date => try_submit(keyed, Visit { site_id: site_b, date }).status())
+    expect dates.map(date => correct(keyed, region.id, site_b, date).status())
+      == sent.map(status => if status == 201 { 200 } else { status })
+  })
+}
