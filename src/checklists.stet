@@ -273,4 +273,10 @@ fn judge_again(edit tx: Tx, member: Member, checklist_id: Int, history: History)
     update {access.own_sightings(member)} set status = 'pending', reviewer_id = null
     where checklist_id = {checklist_id} and species_id = any({held})
     """)
+
+  // A reviewer may be about to confirm what they saw at the old site and date. That has to miss.
+  tx.execute("""
+    update {access.own_sightings(member)} set id = default
+    where checklist_id = {checklist_id} and status in ('pending', 'rejected')
+    """)
 }

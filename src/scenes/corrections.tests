@@ -1,6 +1,7 @@
 // Correcting a checklist's site or date. The numbered cases are those of the ticket that asked for
 // it.
 import keys { KeyChecks }
+import tasks
 import server/scenarios { Reply, TestClient }
 import server/test_db
 import ./helpers {
@@ -287,21 +288,39 @@ test "a correction goes by how its species are marked now" {
   })
 }
 
+test "a reviewer who only saw a sighting at its old site can't make it count at the new one" {
+  with_history(region => {
+    (rae, hoopoe) = (add_reviewer("rae"), add_species("Hoopoe", is_rare: true))
+    visit = Visit { site_id: site_a, date: "2026-01-05", species: [hoopoe] }
+    id = submit(region.bo, visit).int_at("id")
+    (seen, was) = (sighting_id(hoopoe), each("pending", "rejected"))
+    if was == "rejected" { expect review(rae, seen, "rejected").status() == 204 }
+
+    expect statuses(correct(region.bo, id, site_b, "2026-01-06")) == was
+    expect review(rae, seen, "confirmed", was).status() == 404
+    expect not region.search().contains("Hoopoe")
+
+    expect review(rae, sighting_id(hoopoe, was), "confirmed", was).status() == 204
+    expect region.search().text_at("news.0.name") == "Hoopoe"
+  })
+}
+
 // ## Repeats and races
 
 test "a repeat doesn't undo a later correction, even if the first reply was lost" {
-  with_history(region => {
-    keyed = region.ann.with_header("idempotency-key", "k")
-    _ = simulate(only: [:lost_reply], () => correct(keyed, region.id, site_b, "2026-01-06"))
-    first = correct(keyed, region.id, site_b, "2026-01-06")
-    expect first.status() == 200 and first.int_at("site_id") == site_b
+  with_server(() => {
+    (ann, site_id) = (add_member("ann"), add_site("A"))
+    (keyed, id) =
+      (ann.with_header("idempotency-key", "k"), submit(ann, Visit { site_id }).int_at("id"))
+    _ = simulate(only: [:lost_reply], () => correct(keyed, id, site_id, "2026-01-06"))
+    expect correct(keyed, id, site_id, "2026-01-06").text_at("date") == "2026-01-06"
 
-    later = region.correct(site_a, "2026-01-04")
-    expect correct(keyed, region.id, site_b, "2026-01-06").body == later.body
-    expect region.checklist().body == later.body
+    later = correct(ann, id, site_id, "2026-01-04")
+    expect correct(keyed, id, site_id, "2026-01-06").body == later.body
+    expect ann.get("/checklists/{id}").body == later.body
 
-    expect region.ann.delete("/checklists/{region.id}").status() == 204
-    expect correct(keyed, region.id, site_b, "2026-01-06").status() == 404
+    expect ann.delete("/checklists/{id}").status() == 204
+    expect correct(keyed, id, site_id, "2026-01-06").status() == 404
   })
 }
 
@@ -331,5 +350,57 @@ test "an odd key means what it does on other routes" {
     sent = dates.map(date => try_submit(keyed, Visit { site_id: site_b, date }).status())
     expect dates.map(date => correct(keyed, region.id, site_b, date).status())
       == sent.map(status => if status == 201 { 200 } else { status })
+  })
+}
+
+test "a verdict that races a correction doesn't count at the new site" {
+  with_history(region => {
+    (rae, hoopoe) = (add_reviewer("rae"), add_species("Hoopoe", is_rare: true))
+    id = submit(region.bo, Visit { site_id: site_a, species: [hoopoe] }).int_at("id")
+    seen = sighting_id(hoopoe)
+    answers = simulate(only: [], () => tasks.map_index(2, i => {
+      if i == 0 {
+        review(rae, seen, "confirmed").status()
+      } else {
+        correct(region.bo, id, site_b, "2026-01-06").status()
+      }
+    }))
+
+    expect answers == [204, 200] or answers == [404, 200]
+    expect statuses(region.bo.get("/checklists/{id}")) == "pending"
+  })
+}
+
+test "a companion who arrives during a correction is neither moved nor left behind" {
+  with_history(region => {
+    along = Visit { site_id: site_a, date: "2026-01-05", outing_code: region.first_code }
+    answers = simulate(only: [], () => tasks.map_index(2, i => {
+      if i == 0 {
+        region.correct(site_b, "2026-01-06").status()
+      } else {
+        try_submit(region.bo, along).status()
+      }
+    }))
+
+    expect (answers, region.outings()) == ([200, 400], (5, 6))
+      or (answers, region.outings()) == ([409, 201], (6, 5))
+  })
+}
+
+test "an outing counts once while two corrections of it race a search" {
+  with_history(region => {
+    replies = simulate(only: [], () => tasks.map_index(3, i => match i {
+      0 => region.correct(site_b, "2026-01-06")
+      1 => region.correct(site_a, "2026-01-04")
+      else => region.search()
+    }))
+
+    expect replies[0].int_at("site_id") == site_b and replies[1].text_at("date") == "2026-01-04"
+    for advice in [replies[2], region.search()] {
+      expect advice.int_at("missing_species.0.outings") == 11
+      expect advice.int_at("missing_species.0.reports") == 1
+    }
+
+    expect test_db.rows("select id from outing").size == 11
   })
 }
