@@ -3,8 +3,8 @@ import random { Rng }
 import server/scenarios { Reply, TestClient }
 import server/test_db
 import ./helpers {
-  Visit, add_member, add_reviewer, add_site, add_species, admin, join, review, species_body,
-  try_submit,
+  Visit, add_member, add_reviewer, add_site, add_species, admin, correct, join, review,
+  species_body, try_submit,
 }
 
 // Rae and Sam begin as reviewers. Only the hoopoe is rare, and the owl begins as protected.
@@ -45,6 +45,7 @@ pub type Action =
   | send_often(Sent, Repeats)
   | send_along(Pick, Person, Bool, Set<Bird>)
   | join_afterward(Pick, Pick)
+  | correct(Pick, Place?, Day?)  // Where there's none, it stays as it was.
   | delete(Pick)
   | meddle(Person, Pick)
   | judge(Person, Pick, Set<Bird>, Bool)
@@ -60,6 +61,7 @@ pub type Number = Int
 pub type Call =
   | submit(sent: Sent, along_with: Number?)
   | join(by: Person, own: Number, other: Number)
+  | correct(by: Person, own: Number, place: Place, day: Day)
   | delete(by: Person, own: Number)
   | review(by: Person, checklist: Number, bird: Bird, is_confirmed: Bool)
   | protect_owl(Bool)
@@ -114,13 +116,18 @@ pub fn Club.calls_for(self, action: Action) -> List<Call> {
         @kept.filter(other => @sent(other).place == sent.place and @sent(other).day == sent.day)
       [:join(sent.by, own, picked(alike, other_pick) else own)]
     }
+    :correct(pick, place, day) => {
+      own = picked(@kept, pick) else return []
+      sent = @sent(own)
+      [:correct(sent.by, own, place else sent.place, day else sent.day)]
+    }
     :delete(pick) => {
       own = picked(@kept, pick) else return []
       [:delete(@sent(own).by, own)]
     }
     :meddle(by, pick) => {
       other = picked(@kept.filter(number => @sent(number).by != by), pick) else return []
-      [:join(by, other, other), :delete(by, other)]
+      [:join(by, other, other), :correct(by, other, :wood, :summer), :delete(by, other)]
     }
     :judge(by, pick, birds, is_confirmed) => {
       number = picked(@kept, pick) else return []
@@ -166,6 +173,11 @@ pub fn Club.make(edit self, call: Call) -> Reply {
       reply
     }
     :join(by, own, other) => join(@client(by), @taken[own].id, @outing_code(other))
+    :correct(by, own, place, day) => {
+      reply = correct(@client(by), @taken[own].id, place.id(), day.date)
+      if reply.status() == 200 { @taken[own].sent = Sent { ..@sent(own), place, day } }
+      reply
+    }
     :delete(by, own) => {
       reply = @client(by).delete("/checklists/{@taken[own].id}")
       if reply.status() == 204 { @kept.retain(number => number != own) }
@@ -213,6 +225,34 @@ pub fn quiet_story(seed: Int, episodes: Size) -> List<Action> {
     actions += [:send(sent), :judge(:sam, 0, sent.birds, rng.below(4) > 0)]
     if rng.below(4) == 0 {
       actions.push(:send_along(0, :rae, rng.below(2) == 0, sent.birds))
+    }
+  }
+
+  actions
+}
+
+// Each episode here is followed by a correction. The area is well watched, but not in summer, which
+// is the only time that swifts are sent for.
+pub fn careless_story(seed: Int, episodes: Size) -> List<Action> {
+  var rng = random.new(u64(seed))
+  usual = Sent { by: :bo, place: :wood, day: :today, is_complete: true, birds: Set.of([Bird.wren]) }
+  var actions: List<Action> = [:send_often(usual, 16)]
+  for turn in 0..episodes {
+    actions += next_episode(edit rng, has_swifts: false)
+    (sent, pick) = (next_sent(edit rng, has_swifts: false), rng.below(3))
+    actions += match turn % 5 {
+      0 => [:correct(pick, sent.place, sent.day)]
+      1 => [:correct(pick, none, none)]
+      2 => [:send_along(0, sent.by, sent.is_complete, Set()), :correct(0, sent.place, :yesterday)]
+      3 => [
+        :send(Sent { ..sent, by: :bo, birds: Set.of([Bird.wren, :hoopoe, :owl]) }),
+        :judge(:sam, 0, Set.of(Bird.all), pick > 0),
+        :correct(0, none, :last_week),
+      ]
+      else => [
+        :send(Sent { ..sent, day: :summer, birds: Set.of([Bird.wren, :swift]) }),
+        :correct(0, none, :today),
+      ]
     }
   }
 

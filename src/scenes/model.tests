@@ -5,7 +5,8 @@ import keys { KeyChecks }
 import time { Date }
 import server/scenarios { TestClient }
 import ./club {
-  Action, Bird, Call, Club, Day, Number, Person, Place, Sent, found_club, quiet_story, story,
+  Action, Bird, careless_story, Call, Club, Day, Number, Person, Place, Sent, found_club,
+  quiet_story, story,
 }
 import ./helpers { admin, suggestions, test_keys, with_server }
 
@@ -34,11 +35,20 @@ type Milestone =
   | one_off_at_a_suggested_site
   | picks_changed_by_recent_days
   | news_with_misses
+  | too_shared_to_correct
+  | acceptance_reopened
+  | confirmation_reopened
 
 const quiet_milestones: List<Milestone> = [
   :one_off_at_a_suggested_site,
   :picks_changed_by_recent_days,
   :news_with_misses,
+]
+
+const careless_milestones: List<Milestone> = [
+  :too_shared_to_correct,
+  :acceptance_reopened,
+  :confirmation_reopened,
 ]
 
 data Model {
@@ -127,6 +137,34 @@ fn Model.apply(edit self, call: Call) -> Int {
       @reached.add(:joined_afterward)
       @checklist(own).outing = to
       @withdraw_verdicts(to)
+      200
+    }
+    :correct(by, own, place, day) => {
+      was = copy @checklist(own)
+      if was.sent.by != by { return 404 }
+      if was.sent.place == place and was.sent.day == day { return 200 }
+      if @party(was.outing).size > 1 {
+        @reached.add(:too_shared_to_correct)
+        return 409
+      }
+
+      // It's judged as if it had been deleted and sent again, but nothing comes to count that way.
+      @kept.retain(kept => kept.number != own)
+      var moved = Kept { ..was, sent: Sent { ..was.sent, place, day } }
+      for bird in Bird.all {
+        if was.stands_for(bird) and @first_status(moved.sent, bird) == :pending {
+          moved.statuses[bird] = :pending
+          @reached.add(
+            if was.statuses.get(bird) is some(:accepted) {
+              :acceptance_reopened
+            } else {
+              :confirmation_reopened
+            }
+          )
+        }
+      }
+
+      @kept.push(moved)
       200
     }
     :delete(by, own) => {
@@ -443,6 +481,8 @@ const recent_searches = [
 fn Model.compare_checklists(self, club: Club) {
   for kept in @kept {
     shown = club.show(kept.number, kept.sent.by)
+    expect (shown.int_at("site_id"), shown.text_at("date"))
+      == (kept.sent.place.id(), kept.sent.day.date)
     expect List.filled_by(
       shown.int_at("sightings.size"),
       i => shown.text_at("sightings.{i}.status"),
@@ -481,11 +521,18 @@ test "the server agrees with the model through a long story" {
   set_time_limit(5m)
   play(
     story(each(0..3), 100),
-    must_reach: Milestone.all.filter(milestone => not quiet_milestones.has(milestone)),
+    must_reach: Milestone.all.filter(
+      milestone => not (quiet_milestones + careless_milestones).has(milestone)
+    ),
   )
 }
 
 test "the server agrees with the model through a story with few birds" {
   set_time_limit(5m)
   play(quiet_story(each(0..2), 50), must_reach: quiet_milestones)
+}
+
+test "the server agrees with the model through a story of corrections" {
+  set_time_limit(5m)
+  play(careless_story(each(0..2), 30), must_reach: careless_milestones)
 }

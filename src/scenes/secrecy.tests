@@ -2,7 +2,7 @@
 // ever reports the owl. Ann and the visitor have to be sent the same replies by both.
 import keys { KeyChecks }
 import server/scenarios { Reply, TestClient }
-import ./club { Action, Bird, Call, Club, Place, Sent, found_club, story }
+import ./club { Action, Bird, Call, Club, Place, Sent, careless_story, found_club, story }
 import ./helpers { admin, review, suggestions, test_keys, with_server }
 
 with scenarios
@@ -41,11 +41,20 @@ fn World.version_of(self, sent: Sent) -> Sent {
 }
 
 fn World.act(edit self, edit club: Club, call: Call) {
+  // Nor does she correct a checklist that has one then, for the same reason.
+  if call is :correct(:ann, own, _, _)
+      and club.sent(own).by == :ann
+      and club.sent(own).birds.has(:owl)
+      and not @is_owl_protected {
+    return
+  }
+
   reply = club.make(
     if call is :submit(sent, along_with) { :submit(@version_of(sent), along_with) } else { call }
   )
   is_anns = match call {
     :submit(sent, _) => sent.by == :ann
+    :correct(by, _, _, _) => by == :ann
     :join(by, _, _) | :delete(by, _) | :list_by_hand(by, _) | :remove_by_hand(by, _) => by == :ann
     // The sighting may be on just one server, so `look_everywhere` tries Ann's reviews.
     :review(_, _, _, _) | :protect_owl(_) | :set_reviewer(_, _) => false
@@ -83,6 +92,18 @@ fn World.look_everywhere(edit self, edit club: Club) {
   for place in Place.all {
     sent = Sent { by: :ann, place, day: :today, is_complete: true, birds: Set.of(Bird.all) }
     @act(edit club, :submit(sent, none))
+  }
+
+  // So could those of one that's corrected to that site, once all of its birds are confirmed.
+  for place in Place.all {
+    sent = Sent { by: :ann, place, day: :summer, is_complete: false, birds: Set.of(Bird.all) }
+    for action in [
+      Action.send(sent),
+      :judge(:rae, 0, sent.birds, true),
+      :correct(0, none, :today),
+    ] {
+      for call in club.calls_for(action) { @act(edit club, call) }
+    }
   }
 }
 
@@ -128,6 +149,11 @@ test "no reply to a member depends on others' protected sightings" (actions: Act
 test "no reply to a member depends on them through a long story, though a reviewer's does" {
   set_time_limit(5m)
   expect compare_worlds(story(each(3..6), 100))
+}
+
+test "no reply to a member depends on them through a story of corrections" {
+  set_time_limit(5m)
+  expect compare_worlds(careless_story(2, 30))
 }
 
 test "a former reviewer who joins an outing can't tell that its protected sighting is there" {
