@@ -37,6 +37,7 @@ may. A `?` marks what can be left out.
 | | `POST /checklists` | `site_id`, `date`, `is_complete`, `outing_code?`, and `sightings`, each with `species_id`, `count?` and `note?` |
 | | `GET /checklists`, `GET` or `DELETE /checklists/:id` | |
 | | `PUT /checklists/:id/outing` | `outing_code` |
+| | `PUT /checklists/:id/visit` | `site_id`, `date` |
 | | `GET /life-list` | |
 | | `POST /life-list`, `DELETE /life-list/:species_id` | `species_ids`, for birds that are on no checklist |
 | | `GET /species`, `GET /sites` | `name?`, which is any part of one |
@@ -50,6 +51,10 @@ may. A `?` marks what can be left out.
 A list comes in pages: pass its `next` as `after`. To retry a write safely, send an `idempotency-key`
 header. To share an outing, one person gives the others their checklist's `outing_code`, which they
 send with their own checklists, or afterward. A client that has over 8 requests open gets 429.
+
+To correct a checklist's site or date, send both to `PUT /checklists/:id/visit`. It keeps its id and
+its birds, and gets a new `outing_code`. One that shares its outing gets 409. A bird that's unusual at
+the new site and date waits for a reviewer, even if it was confirmed at the old ones.
 
 The answer to `GET /suggestions` has:
 - `suggestions`: the sites to visit, best first. `added_species` is how many new species a site is
@@ -80,6 +85,7 @@ them. The list of a member with 50,000 checklists adds about 2 s. A search of 9,
 species each takes 10 to 20 s (slow/richest_region.py), and may stall its core for 0.3 s.
 With `recent_days`, the three searches took about 0.5 s, 4 to 6 s and 14 to 21 s. The last needs
 400 MB in place of 170 MB, and a search that would need over 640 MB gets 507.
+In the region of a million checklists, a correction took about 0.3 s, or 1.3 s with 1,000 species.
 
 ## What's proved, and what's tested
 The numbers are those of the rules in NOTES.md.
@@ -108,6 +114,9 @@ The numbers are those of the rules in NOTES.md.
   with the date, site and misses that were found. Finding them is only tested.
 - A season is the 21 calendar days on each side of a given one, even over the new year.
 - A sighting starts as pending exactly when it's unusual, given what was found of its area's history.
+- After a correction, a sighting is pending if it already was, or if it's unusual and wasn't rejected,
+  given what was found of the new area's history. Any other keeps its status. So none comes to count
+  by a correction (6), and none gains or loses a rejection (12). Saving that status is only tested.
 
 Those proofs are about calls that return, so they don't rule out a 500. They stop short of the SQL,
 the handlers that pass values between these steps, and the writing of JSON.
@@ -135,6 +144,10 @@ reports than outings.
   stories run with and without others' protected sightings, and a member's replies have to match,
   with `recent_days` and without. Another test tries every route, including any that's added later.
   How long a reply takes isn't compared.
+- That a correction keeps its birds and its member's list, counts at just one site and date, and
+  changes nothing if it's refused (12, 13, 14). Also that its birds don't vouch for themselves, and
+  that a verdict on what a reviewer saw before it can't make one count (6). The model and the
+  comparison of protected sightings make corrections, and src/scenes/corrections.tests has worked cases.
 - That a verdict is withdrawn, and the checklist taken, when its reviewer joins the outing (6).
 - That no write is saved for a token or a role that was lost while it was being sent, and that a
   waiting search goes by the new role (8). The compiler refuses a route that goes by sign-in alone,
