@@ -88,46 +88,57 @@ With `recent_days`, the three searches took about 0.5 s, 4 to 6 s and 14 to 21 s
 In the region of a million checklists, a correction took about 0.3 s, or 1.3 s with 1,000 species.
 
 ## What's proved, and what's tested
-The numbers are those of the rules in NOTES.md.
+The numbers in parentheses are those of the rules in NOTES.md.
 
-**Proved,** for whatever counts and list were read from the database:
-- A reply never suggests a site with under 5 outings or a site twice, and never names a bird on
-  your list (4, 5).
-- Each pick adds something, and no other known site would add more (5). That goes by the formula at
-  the top of src/odds.stet, in which a species is found unless every site misses it, and nothing is
-  rounded. Of sites that add exactly as much, the nearest is picked. The picks only stop short of
-  `max_sites` when no site would add anything. That doesn't make the set the best possible as a whole.
-- The reply has those picks, in order. Each carries that site's own counts, for exactly the species
-  there that you lack, apart from one-offs. Its gains and chances are the formula's, and its rates
-  are reports over outings, to four places.
+The proofs start from what was read from the database: the sites' counts, your list, the recent
+sightings and an area's history. Reading those, passing them between the steps, saving a result and
+writing the JSON are only tested. The proofs don't rule out a 500 either.
+
+**Proved of a search:**
+- It never suggests a site with under 5 outings or a site twice, and never names a bird on your
+  list (4, 5).
+- Each suggested site adds something to those before it, and no other known site would add more (5).
+  A species is taken to be found unless every site misses it, and nothing is rounded (the formula is
+  at the top of src/odds.stet). Of sites that add exactly as much, the nearest is picked. There are
+  only fewer than `max_sites` when no site would add anything. Another set may still do better as
+  a whole.
+- The reply has those sites, in order. Each shows its own counts, for exactly the species there that
+  you lack, apart from one-offs. What it's said to add follows that formula, and its rates are
+  reports over outings, to four places.
 - `missing_species` has exactly the species that you lack and some site reported, and its counts are
   the sums over all of the sites.
 - A site is `unknown`, and a rate or a site's expected species is null, exactly when it would rest
   on under 5 outings (4).
-- With `recent_days`, the picks and gains are proved in the same way, by chances. A known site's
-  chances are the formula's, or 0 for a one-off, and weighing never makes a site known (4).
-  No bird is a one-off if it was reported there in the 21 days up to the search, or later, or
-  if the site has outings in under three runs. The rest of what makes one is only tested.
-- By that formula, one more recent outing never lowers the chance of a bird that it reports, or
-  raises that of one that it doesn't (10). That it changes the counts as it should is only tested.
-- `news` has exactly the birds that were found in the recent days and aren't on your list, each
-  with the date, site and misses that were found. Finding them is only tested.
 - A season is the 21 calendar days on each side of a given one, even over the new year.
-- A sighting starts as pending exactly when it's unusual, given what was found of its area's history.
-- After a correction, a sighting is pending if it already was, or if it's unusual and wasn't rejected,
-  given what was found of the new area's history. Any other keeps its status. So none comes to count
-  by a correction (6), and none gains or loses a rejection (12). Saving that status is only tested.
 
-Those proofs are about calls that return, so they don't rule out a 500. They stop short of the SQL,
-the handlers that pass values between these steps, and the writing of JSON.
+**Proved of a search with `recent_days`:**
+- All of the above holds, with sites picked by chances. A species' chance at a known site is as given
+  under Routes, or 0 for a one-off. The extra weight of recent outings never makes a site known (4).
+- A bird isn't a one-off at a site that has outings in under three years' runs of the season. Nor is
+  it one if it was reported there in the 21 days up to the search's date, or later in the season. That
+  only goes by reports that count toward its rate, so a bird that's in the news from an incomplete
+  checklist can still be one. The rest of what makes a one-off is only tested.
+- One more recent outing at a known site never lowers the chance of a bird that it reports, or raises
+  that of one that it doesn't (10). That it changes the counts as it should is only tested.
+- `news` has exactly the recent birds that were read and aren't on your list, each with the date,
+  site and misses that were read.
+
+**Proved of a sighting's status.** A bird is *unusual* if it's rare or protected, or if its area has
+had 20 or more outings in that season and none reported it.
+- A new sighting waits for a reviewer exactly when it's unusual. That it counts toward no rate while
+  it waits is only tested (6).
+- When a correction changes the site or the date, an accepted or confirmed sighting goes back to
+  waiting exactly when it's unusual at the new ones. Otherwise it keeps its status, with no review.
+  A pending sighting stays pending, and a rejected one stays rejected (6, 12).
 
 **Checked at run time by the database,** whichever route or program writes:
 - No verdict stands from someone who has a checklist in that sighting's outing, and a sighting that
   was held or judged never becomes `accepted` (6).
 - No checklist moves out of an outing that it shares. A member has one checklist in an outing, and
   a species is on a checklist once (3).
-- An outing never changes. Nor does a checklist's member or completeness, or a sighting's species,
-  count, note or checklist.
+- An outing's site, date and code never change, so a correction moves its checklist to a new outing.
+  Nor does a checklist's member or completeness change, or a sighting's species, count, note or
+  checklist.
 
 The server checks the range of each input, and that a site has one tally for a species, with no more
 reports than outings.
@@ -146,8 +157,9 @@ reports than outings.
   How long a reply takes isn't compared.
 - That a correction keeps its birds and its member's list, counts at just one site and date, and
   changes nothing if it's refused (12, 13, 14). Also that its birds don't vouch for themselves, and
-  that a verdict on what a reviewer saw before it can't make one count (6). The model and the
-  comparison of protected sightings make corrections, and src/scenes/corrections.tests has worked cases.
+  that a reviewer who only saw the old site and date can't confirm a bird that's waiting (6). They can
+  still reject one that isn't. The model and the comparison of protected sightings make corrections,
+  and src/scenes/corrections.tests has worked cases.
 - That a verdict is withdrawn, and the checklist taken, when its reviewer joins the outing (6).
 - That no write is saved for a token or a role that was lost while it was being sent, and that a
   waiting search goes by the new role (8). The compiler refuses a route that goes by sign-in alone,
