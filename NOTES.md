@@ -1,9 +1,7 @@
 # Notes
 
 ## Open questions
-- **Does a confirmation outlast a correction?** It's taken to be of a bird at one site on one date.
-  So by rule 6, a confirmed sighting that's unusual at the new ones waits for a reviewer again, even
-  if it only moved by a day. The alternative lets a member take a confirmed rarity anywhere.
+None.
 
 ## Rules that must always hold
 1. Nothing that an ordinary member is told depends on anyone else's sighting of a protected species.
@@ -84,12 +82,15 @@
 Correcting a checklist's site or date:
 - It keeps its id, completeness, birds, counts and notes, and becomes a new outing with a new code.
   That doesn't count toward the 50,000.
-- Someone else's checklist gets 404, whatever the caller's role. Then a site or a date that a new
-  checklist couldn't have gets 400, and then a shared checklist gets 409.
+- A body that can't be read, as with the date 2026-02-30, gets 400 even for someone else's checklist.
+- Otherwise someone else's checklist gets 404, whatever the caller's role. Then a site or a date that
+  a new checklist couldn't have gets 400, and then a shared checklist gets 409.
 - Sending the site and the date that it has gets 200 and changes nothing, even if it's shared.
 - An accepted or confirmed sighting goes to pending if it's unusual at the new site and date. The
   checklist itself is left out of that area's history. Every other status stays, so a pending
   sighting still waits where its species is usual, and a rejected one is still rejected.
+- So a confirmation doesn't outlast a correction where the bird is unusual at the new site and date,
+  even if it only moved by a day.
 - A sighting that's then pending or rejected has a new id in the reviewers' lists. So a verdict from
   a reviewer who only saw it at the old site and date gets 404.
 

@@ -176,6 +176,7 @@ test "case 7: a correction that's refused changes nothing" {
     for other in [region.bo, add_reviewer("rae"), admin()] {
       expect correct(other, region.id, site_b, "2026-01-06").status() == 404
       expect correct(other, region.id, site_a, "2026-01-05").status() == 404
+      expect correct(other, region.id, site_a, "2026-02-30").status() == 400
     }
 
     expect correct(region.ann, 99, site_b, "2026-01-06").status() == 404
