@@ -8,41 +8,12 @@ import ./helpers {
   Visit, add_member, add_reviewer, add_site, add_species, admin, correct, join, review,
   species_body, submit, submit_many, suggestions, test_keys, try_submit, with_server,
 }
+import ./two_sites { Region, site_a, site_b, with_history }
 
 with scenarios
 with Keys, KeyChecks = test_keys()
 
 const diver = 1
-const site_a = 1
-const site_b = 2
-
-// Ann's checklist is `id`. Bo sent the others, and Cy's list is empty.
-data Region { ann: TestClient, bo: TestClient, cy: TestClient, id: Int, first_code: Text }
-
-fn with_history(is_complete: Bool = true, scene: fn(Region)) {
-  with_server(() => {
-    (ann, bo, cy) = (add_member("ann"), add_member("bo"), add_member("cy"))
-    _ = (add_species("Diver"), add_site("A", 52.1), add_site("B", 52.2))
-    for site_id in [site_a, site_b] { submit_many(bo, 5, Visit { site_id, date: "2025-01-02" }) }
-    visit = Visit {
-      site_id: site_a,
-      species: [diver],
-      date: "2026-01-05",
-      is_complete,
-      note_on_each: "off the point",
-    }
-
-    sent = ann.post("/checklists", visit.body().replace("}]", `,"count":2}]`))
-    scene(Region { ann, bo, cy, id: sent.int_at("id"), first_code: sent.text_at("outing_code") })
-  })
-}
-
-fn Region.correct(self, site_id: Int, date: Str) -> Reply { correct(@ann, @id, site_id, date) }
-fn Region.checklist(self) -> Reply { @ann.get("/checklists/{@id}") }
-
-fn Region.search(self) -> Reply {
-  suggestions(@cy, "radius_km=50&date=2026-01-07&recent_days=7")
-}
 
 // Returns the outings at A and at B.
 fn Region.outings(self) -> (Int, Int) {
