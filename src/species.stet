@@ -42,10 +42,29 @@ fn add_species(admin: Admin, edit tx: Tx, new: Details) -> Created<Species> {
     """)))
 }
 
-fn replace_species(admin: Admin, edit tx: Tx, id: Int, new: Details) -> Species {
-  error.found(tx.execute_one<Species>("""
-    update {access.editable_species(admin)}
-    set name = {new.name}, is_rare = {new.is_rare}, is_protected = {new.is_protected}
-    where id = {id} returning *
-    """))
+data Replacement is Json {
+  name: Name,
+  is_rare: Bool,
+  is_protected: Bool,
+  lift_protection: Bool = false,
+}
+
+fn replace_species(admin: Admin, edit tx: Tx, id: Int, sent: Replacement) -> Species {
+  before = error.found(tx.find<Species>(access.species(), id))
+  after = replaced(before, sent)
+  tx.save(access.editable_species(admin), before, after)
+  after
+}
+
+fn replaced(was: Species, sent: Replacement) -> Species {
+  claim fails == (was.is_protected and not sent.is_protected and not sent.lift_protection)
+  claim if succeeds {
+    (result.id, result.name, result.is_rare, result.is_protected)
+      == (was.id, sent.name, sent.is_rare, sent.is_protected)
+  }
+
+  // No bird is given away by a request that doesn't say so.
+  claim if succeeds and was.is_protected and not sent.lift_protection { result.is_protected }
+
+  Species { id: was.id, name: sent.name, is_rare: sent.is_rare, is_protected: sent.is_protected }
 }
