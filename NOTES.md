@@ -22,6 +22,7 @@ None.
 12. A correction never changes which birds are on my checklist or on my list.
 13. A corrected outing is never counted at both its old and its new site or date.
 14. A correction that's refused changes nothing.
+15. A species never loses its protection unless the request says to lift it.
 
 ## Other rules
 - A season is the 21 days on each side of the date's place in the calendar, in every year.

@@ -44,7 +44,8 @@ may. A `?` marks what can be left out.
 | Reviewer | `GET /sightings` | `status?` (`pending`, or `accepted`, `confirmed` or `rejected`), `species_id?`, `site_id?` |
 | | `POST /sightings/:id/review` | `verdict` (`confirmed` or `rejected`), and `was?`, the status to replace (`pending`) |
 | | `POST /sites`, `PUT /sites/:id` | `name`, `latitude`, `longitude` |
-| Admin | `POST /species`, `PUT /species/:id` | `name`, `is_rare`, `is_protected` |
+| Admin | `POST /species` | `name`, `is_rare`, `is_protected` |
+| | `PUT /species/:id` | The same, and `lift_protection?` (false) |
 | | `GET /accounts`, `POST /accounts` | `name`, `role` (`member`, `reviewer` or `admin`) |
 | | `PUT /accounts/:id/role`, `POST /accounts/:id/token` | `role`. A new token ends the last one |
 
@@ -55,6 +56,10 @@ send with their own checklists, or afterward. A client that has over 8 requests 
 To correct a checklist's site or date, send both to `PUT /checklists/:id/visit`. It keeps its id and
 its birds, and gets a new `outing_code`. One that shares its outing gets 409. A bird that's unusual at
 the new site and date waits for a reviewer, even if it was confirmed at the old ones.
+
+A change that would turn a species' `is_protected` from true to false gets 409 `protected_species` and
+changes nothing, unless it has `lift_protection: true`. `is_rare` has no such check: it's replaced by
+whatever is sent, even from an out-of-date copy.
 
 The answer to `GET /suggestions` has:
 - `suggestions`: the sites to visit, best first. `added_species` is how many new species a site is
@@ -91,8 +96,8 @@ In the region of a million checklists, a correction took about 0.3 s, or 1.3 s w
 The numbers in parentheses are those of the rules in NOTES.md.
 
 The proofs start from what was read from the database: the sites' counts, your list, the recent
-sightings and an area's history. Reading those, passing them between the steps, saving a result and
-writing the JSON are only tested. The proofs don't rule out a 500 either.
+sightings, an area's history and a species. Reading those, passing them between the steps, saving a
+result and writing the JSON are only tested. The proofs don't rule out a 500 either.
 
 **Proved of a search:**
 - It never suggests a site with under 5 outings or a site twice, and never names a bird on your
@@ -131,6 +136,9 @@ had 20 or more outings in that season and none reported it.
   waiting exactly when it's unusual at the new ones. Otherwise it keeps its status, with no review.
   A pending sighting stays pending, and a rejected one stays rejected (6, 12).
 
+**Proved of a change to a species:** it's refused for its marks exactly when it would lift a protection
+without `lift_protection: true` (15). Otherwise the species takes the name and the marks that were sent.
+
 **Checked at run time by the database,** whichever route or program writes:
 - No verdict stands from someone who has a checklist in that sighting's outing, and a sighting that
   was held or judged never becomes `accepted` (6).
@@ -155,6 +163,7 @@ reports than outings.
   stories run with and without others' protected sightings, and a member's replies have to match,
   with `recent_days` and without. Another test tries every route, including any that's added later.
   How long a reply takes isn't compared.
+- That no other route lifts a protection, and that one outlasts a change that races it (15).
 - That a correction keeps its birds and its member's list, counts at just one site and date, and
   changes nothing if it's refused (12, 13, 14). Also that its birds don't vouch for themselves, and
   that a reviewer who only saw the old site and date can't confirm a bird that's waiting (6). They can

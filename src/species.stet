@@ -66,5 +66,13 @@ fn replaced(was: Species, sent: Replacement) -> Species {
   // No bird is given away by a request that doesn't say so.
   claim if succeeds and was.is_protected and not sent.lift_protection { result.is_protected }
 
+  // The admin may have read the marks before someone else protected it.
+  if was.is_protected and not sent.is_protected and not sent.lift_protection {
+    fail error.conflict(
+      "That species is protected. To lift that, send lift_protection: true.",
+      code: "protected_species",
+    )
+  }
+
   Species { id: was.id, name: sent.name, is_rare: sent.is_rare, is_protected: sent.is_protected }
 }

@@ -50,6 +50,7 @@ pub type Action =
   | meddle(Person, Pick)
   | judge(Person, Pick, Set<Bird>, Bool)
   | protect_owl(Bool)
+  | unmark_owl_by_mistake
   | set_reviewer(Person, Bool)
   | list_by_hand(Person, Bird)
   | remove_by_hand(Person, Bird)
@@ -65,6 +66,7 @@ pub type Call =
   | delete(by: Person, own: Number)
   | review(by: Person, checklist: Number, bird: Bird, is_confirmed: Bool)
   | protect_owl(Bool)
+  | unmark_owl_by_mistake
   | set_reviewer(Person, Bool)
   | list_by_hand(Person, Bird)
   | remove_by_hand(Person, Bird)
@@ -136,6 +138,7 @@ pub fn Club.calls_for(self, action: Action) -> List<Call> {
         .map(bird => Call.review(by, number, bird, is_confirmed))
     }
     :protect_owl(is_protected) => [:protect_owl(is_protected)]
+    :unmark_owl_by_mistake => [:unmark_owl_by_mistake]
     :set_reviewer(person, is_reviewer) => [:set_reviewer(person, is_reviewer)]
     :list_by_hand(by, bird) => [:list_by_hand(by, bird)]
     :remove_by_hand(by, bird) => [:remove_by_hand(by, bird)]
@@ -187,8 +190,11 @@ pub fn Club.make(edit self, call: Call) -> Reply {
       (id, was) = @find_sighting(number, bird)
       review(@client(by), id, if is_confirmed { "confirmed" } else { "rejected" }, was)
     }
-    :protect_owl(is_protected) =>
-      admin().put("/species/{Bird.owl.id()}", species_body("owl", is_protected: is_protected))
+    :protect_owl(is_protected) => {
+      body = species_body("owl", is_protected: is_protected, lift_protection: not is_protected)
+      admin().put("/species/{Bird.owl.id()}", body)
+    }
+    :unmark_owl_by_mistake => admin().put("/species/{Bird.owl.id()}", species_body("owl"))
     :set_reviewer(person, is_reviewer) => {
       body = if is_reviewer { `{"role":"reviewer"}` } else { `{"role":"member"}` }
       admin().put("/accounts/{Int(person) + 2}/role", body)
@@ -293,7 +299,7 @@ fn next_episode(edit rng: Rng, has_swifts: Bool) -> List<Action> {
     17 => [:meddle(person, pick)]
     18..=22 => [verdict]
     23..=24 => [verdict, :send_along(pick, reviewer, sent.is_complete, Set())]
-    25 => [:protect_owl(false), :send(sent), :protect_owl(is_usual)]
+    25 => [:protect_owl(false), :send(sent), :protect_owl(is_usual), :unmark_owl_by_mistake]
     26 => [
       :set_reviewer(person, true),
       verdict,

@@ -37,8 +37,15 @@ pub fn add_species(name: Str, is_rare: Bool = false, is_protected: Bool = false)
   admin().post("/species", species_body(name, is_rare, is_protected)).int_at("id")
 }
 
-pub fn species_body(name: Str, is_rare: Bool = false, is_protected: Bool = false) -> Text {
-  json.object().put("name", name).put("is_rare", is_rare).put("is_protected", is_protected).finish()
+data SpeciesBody is Json { name: Text, is_rare: Bool, is_protected: Bool, lift_protection: Bool? }
+
+pub fn species_body(
+  name: Str,
+  is_rare: Bool = false,
+  is_protected: Bool = false,
+  lift_protection: Bool? = none,
+) -> Text {
+  json.encode(SpeciesBody { name, is_rare, is_protected, lift_protection })
 }
 
 pub fn add_site(name: Str, latitude: F64 = 52.0, longitude: F64 = 1.0) -> Int {

@@ -181,6 +181,7 @@ fn Model.apply(edit self, call: Call) -> Int {
       @is_owl_protected = is_protected
       200
     }
+    :unmark_owl_by_mistake => if @is_owl_protected { 409 } else { 200 }
     :set_reviewer(person, is_reviewer) => {
       @reviewers[person] = is_reviewer
       204

@@ -114,6 +114,7 @@ fn set_up_member(name: Str) -> Customer {
   _ = member.post("/life-list", `{"species_ids":[1]}`)
   _ = member.get("/checklists?after={member.get("/checklists?limit=1").text_at("next")}")
   _ = suggestions(member)
+  _ = admin().put("/species/2", species_body("Wren", lift_protection: true))
   Customer {
     people: [member],
     staff: [admin(), reviewer],

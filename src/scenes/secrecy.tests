@@ -57,7 +57,7 @@ fn World.act(edit self, edit club: Club, call: Call) {
     :correct(by, _, _, _) => by == :ann
     :join(by, _, _) | :delete(by, _) | :list_by_hand(by, _) | :remove_by_hand(by, _) => by == :ann
     // The sighting may be on just one server, so `look_everywhere` tries Ann's reviews.
-    :review(_, _, _, _) | :protect_owl(_) | :set_reviewer(_, _) => false
+    :review(_, _, _, _) | :protect_owl(_) | :unmark_owl_by_mistake | :set_reviewer(_, _) => false
   }
 
   if is_anns { @write_down(reply) }
