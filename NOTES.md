@@ -76,8 +76,8 @@ None.
 - An account may have 8 requests open at once, on each copy of the server. Another gets 429.
 - A member's searches run one at a time, and six run at once in all. One that waits 20 s gets 503.
   Those limits are for each copy of the server too.
-- Species names are unique, whatever their case, as the database's locale has it. Spaces and the way
-  that an accent is encoded still tell names apart. Species, sites and accounts can't be deleted.
+- Species names are unique, whatever their case, as the database's locale has it. Species, sites and
+  accounts can't be deleted.
 - The first admin signs in only with ADMIN_TOKEN, and can't be demoted.
 
 Correcting a checklist's site or date:

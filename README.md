@@ -61,6 +61,12 @@ A change that would turn a species' `is_protected` from true to false gets 409 `
 changes nothing, unless it has `lift_protection: true`. `is_rare` has no such check: it's replaced by
 whatever is sent, even from an out-of-date copy.
 
+Adding or changing a species gets 400 if its name begins or ends with a space, has two in a row, or has
+any other white space, such as a tab, a line break or a no-break space. A species that already has such
+a name works everywhere else, but to change its marks, you have to give it a name that's allowed. This
+doesn't catch every look-alike: an invisible character, or an accent that's encoded another way, still
+makes a different name, and so a species with marks of its own.
+
 The answer to `GET /suggestions` has:
 - `suggestions`: the sites to visit, best first. `added_species` is how many new species a site is
   expected to add to those before it. Each of its `species` has the `reports` and `outings` behind
@@ -163,6 +169,7 @@ reports than outings.
   stories run with and without others' protected sightings, and a member's replies have to match,
   with `recent_days` and without. Another test tries every route, including any that's added later.
   How long a reply takes isn't compared.
+- Which names a species may have.
 - That no other route lifts a protection, and that one outlasts a change that races it (15).
 - That a correction keeps its birds and its member's list, counts at just one site and date, and
   changes nothing if it's refused (12, 13, 14). Also that its birds don't vouch for themselves, and

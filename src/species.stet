@@ -31,8 +31,17 @@ fn list_species(
   tx.page<Species>(rows, "id", paging.page())
 }
 
+// Stray white space would let a protected bird have an unprotected twin. Older names may have some,
+// and so may the part of one that's searched for.
+type NewName = Name
+  where is_plainly_spaced(it), "can have no white space but one space between words"
+
+fn is_plainly_spaced(name: Str) -> Bool {
+  name.split(' ').all(word => not word.is_empty() and not word.chars.any(c => c.is_space()))
+}
+
 // The marks have no defaults, so that a request can't lift a protection by leaving it out.
-data Details is Json { name: Name, is_rare: Bool, is_protected: Bool }
+data Details is Json { name: NewName, is_rare: Bool, is_protected: Bool }
 
 // A name that's taken gets 409, from the unique index.
 fn add_species(admin: Admin, edit tx: Tx, new: Details) -> Created<Species> {
@@ -43,7 +52,7 @@ fn add_species(admin: Admin, edit tx: Tx, new: Details) -> Created<Species> {
 }
 
 data Replacement is Json {
-  name: Name,
+  name: NewName,
   is_rare: Bool,
   is_protected: Bool,
   lift_protection: Bool = false,

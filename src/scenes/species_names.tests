@@ -1,7 +1,15 @@
 // The white space that a species' name may have.
 import keys { KeyChecks }
+import sql
+import server/db { Schema }
 import server/scenarios
-import ./helpers { add_species, admin, species_body, test_keys, with_server }
+import server/test_db
+import /src/database { Migrations }
+import /src/main
+import ./helpers {
+  Visit, add_member, add_site, add_species, admin, correct, species_body, submit, suggestions,
+  test_keys, with_server,
+}
 
 with scenarios
 with Keys, KeyChecks = test_keys()
@@ -73,4 +81,25 @@ test "a name is words with one space between them" (pieces: Pieces) {
 test "no other white space is taken anywhere in a name" {
   space = each(other_spaces.char_list())
   try_name(each("{space}Owl", "Barn{space}Owl", "Owl{space}"))
+}
+
+test "a species that already has such a name works everywhere else" {
+  old_row: Sql =
+    "insert into species (name, is_rare, is_protected) values ('Barn Owl ', false, false)"
+  test_db.run(main.main, Migrations.steps, inserts: [old_row], () => {
+    (ann, site_id) = (add_member("ann"), add_site("Wood"))
+    for shown in [
+      submit(ann, Visit { site_id, species: [1] }).text_at("sightings.0.name"),
+      correct(ann, 1, site_id, "2027-02-28").text_at("sightings.0.name"),
+      ann.get("/life-list").text_at("items.0.name"),
+      ann.get("/species?name=%20owl%20").text_at("items.0.name"),
+      admin().get("/sightings?status=accepted").text_at("items.0.species"),
+      suggestions(admin(), "radius_km=50&recent_days=7").text_at("news.0.name"),
+    ] {
+      expect shown == "Barn Owl "
+    }
+
+    expect admin().put("/species/1", species_body("Barn Owl ", is_protected: true)).status() == 400
+    expect admin().put("/species/1", species_body("Barn Owl", is_protected: true)).status() == 200
+  })
 }
