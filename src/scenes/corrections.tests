@@ -277,6 +277,36 @@ test "a reviewer who only saw a sighting at its old site can't make it count at 
   })
 }
 
+test "a rejection that was meant for the old site doesn't take an accepted bird off my list" {
+  with_history(region => {
+    (rae, seen) = (add_reviewer("rae"), sighting_id(diver, "accepted"))
+    expect region.correct(site_b, "2026-01-06").status() == 200
+    for verdict in ["rejected", "confirmed"] {
+      expect review(rae, seen, verdict, "accepted").status() == 404
+    }
+
+    expect statuses(region.checklist()) == "accepted"
+    expect region.ann.get("/life-list").text_at("items.0.name") == "Diver"
+    expect region.search().json_at("news") == news_at_b
+    expect review(rae, sighting_id(diver, "accepted"), "rejected", "accepted").status() == 204
+  })
+}
+
+test "a verdict on a confirmed bird misses after a new date, but not after the same one" {
+  with_history(region => {
+    rae = add_reviewer("rae")
+    expect review(rae, sighting_id(diver, "accepted"), "confirmed", "accepted").status() == 204
+    seen = sighting_id(diver, "confirmed")
+    expect statuses(region.correct(site_a, "2026-01-04")) == "confirmed"
+    expect review(rae, seen, "rejected", "confirmed").status() == 404
+
+    seen_again = sighting_id(diver, "confirmed")
+    expect region.correct(site_a, "2026-01-04").status() == 200
+    expect region.correct(99, "2026-01-04").status() == 400
+    expect review(rae, seen_again, "rejected", "confirmed").status() == 204
+  })
+}
+
 // ## Repeats and races
 
 test "a repeat doesn't undo a later correction, even if the first reply was lost" {
