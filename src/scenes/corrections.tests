@@ -307,6 +307,53 @@ test "a verdict on a confirmed bird misses after a new date, but not after the s
   })
 }
 
+// Where a correction takes a checklist.
+table Target   | site_id: Int | date: Str {
+  as_sent      | site_a       | "2026-01-05"
+  other_site   | site_b       | "2026-01-05"
+  other_date   | site_a       | "2026-01-04"
+  no_such_site | 99           | "2026-01-04"
+}
+
+test "a verdict lands exactly if its checklist hasn't moved since it was listed" {
+  // Each says whether the checklist has a companion then. The second may take it back where it was.
+  attempts = [(each(Target.all), each(false, true)), (each(Target.all), false)]
+  verdict = each("confirmed", "rejected")
+  with_history(region => {
+    all_statuses = ["accepted", "pending", "confirmed", "rejected"]
+    species = all_statuses.map(status => add_species(status, is_rare: status == "pending"))
+    var at = Target.as_sent, has_moved = false
+    id = submit(region.bo, Visit { site_id: at.site_id, date: at.date, species }).int_at("id")
+    for i in 2..4 {
+      _ = review(admin(), sighting_id(species[i], "accepted"), all_statuses[i], "accepted")
+    }
+
+    listed = List.filled_by(4, i => sighting_id(species[i], all_statuses[i]))
+    for (target, is_shared) in attempts {
+      outing_code = region.bo.get("/checklists/{id}").text_at("outing_code")
+      along = Visit { site_id: at.site_id, date: at.date, outing_code }
+      companion = if is_shared { some(submit(region.cy, along).int_at("id")) } else { none }
+      if correct(region.bo, id, target.site_id, target.date).status() == 200 and target != at {
+        at = target
+        has_moved = true
+      }
+
+      if companion is some(other) {
+        expect region.cy.delete("/checklists/{other}").status() == 204
+      }
+    }
+
+    for i, was in all_statuses {
+      before = stored()
+      expect review(admin(), listed[i], verdict, was).status() == if has_moved { 404 } else { 204 }
+      if has_moved {
+        expect stored() == before
+        expect review(admin(), sighting_id(species[i], was), verdict, was).status() == 204
+      }
+    }
+  })
+}
+
 // ## Repeats and races
 
 test "a repeat doesn't undo a later correction, even if the first reply was lost" {
