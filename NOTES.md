@@ -23,6 +23,8 @@ None.
 13. A corrected outing is never counted at both its old and its new site or date.
 14. A correction that's refused changes nothing.
 15. A species never loses its protection unless the request says to lift it.
+16. A verdict never lands on a sighting whose checklist has changed its site or date since the reviewer
+    listed it.
 
 ## Other rules
 - A season is the 21 days on each side of the date's place in the calendar, in every year.
@@ -92,8 +94,9 @@ Correcting a checklist's site or date:
   sighting still waits where its species is usual, and a rejected one is still rejected.
 - So a confirmation doesn't outlast a correction where the bird is unusual at the new site and date,
   even if it only moved by a day.
-- A sighting that's then pending or rejected has a new id in the reviewers' lists. So a verdict from
-  a reviewer who only saw it at the old site and date gets 404.
+- Each of its sightings has a new id in the reviewers' lists, whatever its status. So a verdict from
+  a reviewer who listed it earlier gets 404, even if the checklist has since been corrected back. A
+  correction that changes nothing or is refused keeps the ids.
 
 With `recent_days`:
 - It's a whole number from 1 to 21, and any other value gets 400, even an empty one. The recent days

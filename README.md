@@ -172,10 +172,10 @@ reports than outings.
 - Which names a species may have.
 - That no other route lifts a protection, and that one outlasts a change that races it (15).
 - That a correction keeps its birds and its member's list, counts at just one site and date, and
-  changes nothing if it's refused (12, 13, 14). Also that its birds don't vouch for themselves, and
-  that a reviewer who only saw the old site and date can't confirm a bird that's waiting (6). They can
-  still reject one that isn't. The model and the comparison of protected sightings make corrections,
-  and src/scenes/corrections.tests has worked cases.
+  changes nothing if it's refused (12, 13, 14). Also that its birds don't vouch for themselves (6).
+  The model and the comparison of protected sightings make corrections, and
+  src/scenes/corrections.tests has worked cases.
+- That a verdict misses if its reviewer only saw a checklist's old site and date (16).
 - That a verdict is withdrawn, and the checklist taken, when its reviewer joins the outing (6).
 - That no write is saved for a token or a role that was lost while it was being sent, and that a
   waiting search goes by the new role (8). The compiler refuses a route that goes by sign-in alone,

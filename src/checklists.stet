@@ -254,6 +254,10 @@ fn move_checklist(member: Member, edit tx: Tx, correction: Correction) -> Int {
   tx.save(access.own_checklists(member), before, Membership { id, outing_id })
   outings.delete_unless_shared(edit tx, before.outing_id)
   judge_again(edit tx, member, id, correction.history)
+
+  // A reviewer may be about to judge what they saw at the old site and date. New ids make that
+  // miss.
+  tx.execute("update {access.own_sightings(member)} set id = default where checklist_id = {id}")
   id
 }
 
@@ -272,11 +276,5 @@ fn judge_again(edit tx: Tx, member: Member, checklist_id: Int, history: History)
   tx.execute("""
     update {access.own_sightings(member)} set status = 'pending', reviewer_id = null
     where checklist_id = {checklist_id} and species_id = any({held})
-    """)
-
-  // A reviewer may be about to confirm what they saw at the old site and date. That has to miss.
-  tx.execute("""
-    update {access.own_sightings(member)} set id = default
-    where checklist_id = {checklist_id} and status in ('pending', 'rejected')
     """)
 }

@@ -420,6 +420,25 @@ test "a verdict that races a correction doesn't count at the new site" {
   })
 }
 
+test "a rejection that races a correction either comes first or misses" {
+  with_server(() => {
+    (ann, site_id) = (add_member("ann"), add_site("A"))
+    id = submit(ann, Visit { site_id, species: [add_species("Diver")] }).int_at("id")
+    seen = sighting_id(diver, "accepted")
+    replies = simulate(only: [], () => tasks.map_index(2, i => {
+      if i == 0 {
+        review(admin(), seen, "rejected", "accepted")
+      } else {
+        correct(ann, id, site_id, "2026-01-06")
+      }
+    }))
+
+    outcome = (replies[0].status(), statuses(replies[1]))
+    expect outcome == (204, "rejected") or outcome == (404, "accepted")
+    expect ann.get("/checklists/{id}").body == replies[1].body
+  })
+}
+
 test "a companion who arrives during a correction is neither moved nor left behind" {
   with_history(region => {
     along = Visit { site_id: site_a, date: "2026-01-05", outing_code: region.first_code }
