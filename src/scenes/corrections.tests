@@ -6,7 +6,7 @@ import server/scenarios { Reply, TestClient }
 import server/test_db
 import ./helpers {
   Visit, add_member, add_reviewer, add_site, add_species, admin, correct, join, review,
-  species_body, submit, submit_many, suggestions, test_keys, try_submit, with_server,
+  species_body, submit, submit_many, suggestions, test_keys, try_submit, with_keys, with_server,
 }
 import ./two_sites { Region, site_a, site_b, with_history }
 
@@ -392,13 +392,36 @@ test "a key is for one request, and is its member's own" {
   })
 }
 
+test "a correction with an empty key, or two keys, is refused and changes nothing" {
+  with_history(region => {
+    before = stored()
+    odd = with_keys(region.ann, if each(true, false) { [""] } else { ["k1", "k2"] })
+    for date in ["2026-01-02", "2026-01-03"] {
+      refusal = correct(odd, region.id, site_a, date)
+      expect refusal.status() == 400 and refusal.text_at("code") == "odd_key"
+    }
+
+    expect stored() == before
+    keyed = with_keys(region.ann, ["k1"])
+    for _ in 0..2 {
+      expect correct(keyed, region.id, site_a, "2026-01-02").status() == 200
+      expect region.checklist().text_at("date") == "2026-01-02"
+    }
+
+    expect correct(keyed, region.id, site_a, "2026-01-03").status() == 409
+  })
+}
+
 test "an odd key means what it does on other routes" {
   with_history(region => {
-    keyed = region.ann.with_header("idempotency-key", each("", "a b", "é", "k".repeat(20_000)))
-    dates = ["2026-01-03", "2026-01-04"]
-    sent = dates.map(date => try_submit(keyed, Visit { site_id: site_b, date }).status())
-    expect dates.map(date => correct(keyed, region.id, site_b, date).status())
-      == sent.map(status => if status == 201 { 200 } else { status })
+    key = each("", `""`, `"k"`, "a b", "a,b", "é", "k".repeat(20_000))
+    keyed = with_keys(region.ann, List.filled(each(1, 2), key))
+    for date in ["2026-01-03", "2026-01-04"] {
+      sent = try_submit(keyed, Visit { site_id: site_b, date })
+      corrected = correct(keyed, region.id, site_b, date)
+      expect corrected.status() == if sent.status() == 201 { 200 } else { sent.status() }
+      if sent.status() == 400 { expect corrected.body == sent.body }
+    }
   })
 }
 

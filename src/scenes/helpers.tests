@@ -22,6 +22,14 @@ fn with_token(name: Str, token: Str) -> TestClient {
   as_user(name).with_header("authorization", "Bearer {token}")
 }
 
+// Sends the header once for each key. A test client leaves out a header that's empty, so each value
+// begins with a space, which HTTP ignores.
+pub fn with_keys(client: TestClient, sent: [Text]) -> TestClient {
+  var keyed = copy client
+  for key in sent { keyed.headers.push(("idempotency-key", " {key}")) }
+  keyed
+}
+
 pub fn admin() -> TestClient { with_token("admin", admin_token) }
 
 pub fn add_account(name: Str, role: Str) -> TestClient {
