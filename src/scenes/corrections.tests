@@ -1,9 +1,11 @@
 // Correcting a checklist's site or date. The numbered cases are those of the ticket that asked for
 // it.
 import keys { KeyChecks }
+import random
 import tasks
-import server/scenarios { Reply, TestClient }
+import server/scenarios { Reply, served_routes }
 import server/test_db
+import ./every_route { add_sample_rows, sample_request }
 import ./helpers {
   Visit, add_member, add_reviewer, add_site, add_species, admin, correct, join, review,
   species_body, submit, submit_many, suggestions, test_keys, try_submit, with_keys, with_server,
@@ -421,6 +423,40 @@ test "an odd key means what it does on other routes" {
       corrected = correct(keyed, region.id, site_b, date)
       expect corrected.status() == if sent.status() == 201 { 200 } else { sent.status() }
       if sent.status() == 400 { expect corrected.body == sent.body }
+    }
+  })
+}
+
+test "every route that goes by keys refuses an odd one" {
+  odd = with_keys(admin(), if each(true, false) { [""] } else { ["k1", "k2"] })
+  with_server(() => {
+    add_sample_rows()
+    var lax = List<Text>()
+    for (method, pattern) in served_routes().filter(route => route.0 is not ("GET" | "HEAD")) {
+      var request = sample_request(admin(), method, pattern)
+      request.headers = odd.headers
+      if not request.send().contains("odd_key") { lax.push("{method} {pattern}") }
+    }
+
+    // This one ignores keys, so it never takes a request for a repeat.
+    expect lax == ["POST /accounts/:id/token"]
+  })
+}
+
+test "a correction that gets 200 is made, unless it repeats one under its key" {
+  with_history(region => {
+    var rng = random.new(u64(each(0..3))), at = Target.as_sent, used = Set<(Text, Target)>()
+    for turn in 0..60 {
+      choices: List<List<Text>> = [[], [""], ["k{turn / 10}"], ["k{turn / 20}"]]
+      (sent, target) = (choices[rng.below(choices.size)], Target.all[rng.below(Target.all.size)])
+      reply = correct(with_keys(region.ann, sent), region.id, target.site_id, target.date)
+      if reply.status() == 200 and not sent.any(key => used.has((key, target))) {
+        at = target
+        if sent is [key] and key != "" { used.add((key, target)) }
+      }
+
+      shown = region.checklist()
+      expect (shown.int_at("site_id"), shown.text_at("date")) == (at.site_id, at.date)
     }
   })
 }
