@@ -25,6 +25,8 @@ None.
 15. A species never loses its protection unless the request says to lift it.
 16. A verdict never lands on a sighting whose checklist has changed its site or date since the reviewer
     listed it.
+17. A correction that gets 200, and doesn't repeat an earlier one under its key, leaves the checklist
+    at the site and date that were sent.
 
 ## Other rules
 - A season is the 21 days on each side of the date's place in the calendar, in every year.
@@ -86,6 +88,7 @@ Correcting a checklist's site or date:
 - It keeps its id, completeness, birds, counts and notes, and becomes a new outing with a new code.
   That doesn't count toward the 50,000.
 - A body that can't be read, as with the date 2026-02-30, gets 400 even for someone else's checklist.
+  Next, so does an idempotency key that a new checklist couldn't have (`odd_key`).
 - Otherwise someone else's checklist gets 404, whatever the caller's role. Then a site or a date that
   a new checklist couldn't have gets 400, and then a shared checklist gets 409.
 - Sending the site and the date that it has gets 200 and changes nothing, even if it's shared.

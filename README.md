@@ -50,7 +50,8 @@ may. A `?` marks what can be left out.
 | | `PUT /accounts/:id/role`, `POST /accounts/:id/token` | `role`. A new token ends the last one |
 
 A list comes in pages: pass its `next` as `after`. To retry a write safely, send an `idempotency-key`
-header. To share an outing, one person gives the others their checklist's `outing_code`, which they
+header. One that's empty or sent twice gets 400 `odd_key`, except in a request for a new token, which
+ignores it. To share an outing, one person gives the others their checklist's `outing_code`, which they
 send with their own checklists, or afterward. A client that has over 8 requests open gets 429.
 
 To correct a checklist's site or date, send both to `PUT /checklists/:id/visit`. It keeps its id and
@@ -175,6 +176,7 @@ reports than outings.
   changes nothing if it's refused (12, 13, 14). Also that its birds don't vouch for themselves (6).
   The model and the comparison of protected sightings make corrections, and
   src/scenes/corrections.tests has worked cases.
+- That a correction that gets 200 is made, unless it's a repeat, and which keys it refuses (17).
 - That a verdict misses if its reviewer only saw a checklist's old site and date (16).
 - That a verdict is withdrawn, and the checklist taken, when its reviewer joins the outing (6).
 - That no write is saved for a token or a role that was lost while it was being sent, and that a

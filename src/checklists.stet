@@ -220,6 +220,7 @@ fn plan_correction(
   id: Int,
   visit: Visit,
 ) -> Correction {
+  key = correction_key(member, request, visit)
   history = db.snapshot(tx => {
     own = error.found(tx.find<Membership>(access.own_checklists(member), id))
     check_date(visit.date, Clock.now())
@@ -229,9 +230,17 @@ fn plan_correction(
     rates.history(edit tx, member, site, visit.date, species_ids, without_outing: own.outing_id)
   })
 
-  key = request.header("idempotency-key")
-    .map(text => repeats.key(request, "{member.id()}", text, compared: visit))
   Correction { id, visit, history, key }
+}
+
+fn correction_key(member: Member, request: http.Request, visit: Visit) -> repeats.Key? {
+  // This is the library's check, so it refuses the keys that other routes do. Having none is fine.
+  repeats.require_key(request) catch e {
+    if e.client_code() != "key_required" { fail e }
+  }
+
+  request.header("idempotency-key")
+    .map(text => repeats.key(request, "{member.id()}", text, compared: visit))
 }
 
 fn correct(member: Member, edit tx: Tx, correction: Correction) -> Checklist {

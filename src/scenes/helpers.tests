@@ -22,11 +22,12 @@ fn with_token(name: Str, token: Str) -> TestClient {
   as_user(name).with_header("authorization", "Bearer {token}")
 }
 
-// Sends the header once for each key. A test client leaves out a header that's empty, so each value
-// begins with a space, which HTTP ignores.
+// Sends the header once for each of up to two keys. A test client leaves out a header that's empty
+// or repeated, so this adds a space and varies the name's case, both of which HTTP ignores.
 pub fn with_keys(client: TestClient, sent: [Text]) -> TestClient {
   var keyed = copy client
-  for key in sent { keyed.headers.push(("idempotency-key", " {key}")) }
+  names = ["idempotency-key", "Idempotency-Key"]
+  for at, key in sent { keyed.headers.push((names[at], " {key}")) }
   keyed
 }
 
