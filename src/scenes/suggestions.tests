@@ -5,6 +5,7 @@ import ./helpers {
   Visit, add_member, add_site, add_species, admin, hold_up_records, join, review, submit,
   submit_many, suggestions, test_keys, with_server,
 }
+import ./two_sites { with_history }
 
 with scenarios
 with Keys, KeyChecks = test_keys()
@@ -129,6 +130,25 @@ test "a trip has to make sense, though there may be nowhere to go" {
 
     expect suggestions(ann).body
       == `{"date":"2027-03-01","expected_new_species":0,"suggestions":[],"missing_species":[],"sites":[]}`
+  })
+}
+
+fn refuses(reply: Reply, parameter: Str) -> Bool {
+  reply.status() == 400 and reply.text_at("field") == parameter
+}
+
+test "a misspelt search is refused, and told which parameter is wrong" {
+  with_history(bird: "Harrier", region => {
+    for (query, wrong) in [
+      ("data=2026-01-07&recent_days=7", "data"),
+      ("date=2026-01-07&recent_day=7", "recent_day"),
+      ("date=2026-01-07&recent_days=7&x=", "x"),
+    ] {
+      expect refuses(suggestions(region.cy, "radius_km=50&{query}"), wrong)
+    }
+
+    with_all_six = suggestions(region.cy, "radius_km=50&date=2026-01-07&recent_days=7&max_sites=1")
+    expect with_all_six.status() == 200 and with_all_six.body == region.search().body
   })
 }
 
