@@ -1,6 +1,6 @@
 import keys { KeyChecks }
 import tasks
-import server/scenarios { Reply, set_peer, wait }
+import server/scenarios { Reply, served_routes, set_peer, wait }
 import ./helpers {
   Visit, add_member, add_site, add_species, admin, hold_up_records, join, review, submit,
   submit_many, suggestions, test_keys, with_server,
@@ -149,6 +149,34 @@ test "a misspelt search is refused, and told which parameter is wrong" {
 
     with_all_six = suggestions(region.cy, "radius_km=50&date=2026-01-07&recent_days=7&max_sites=1")
     expect with_all_six.status() == 200 and with_all_six.body == region.search().body
+  })
+}
+
+test "a search takes its six parameters and names any other, though a list ignores it" {
+  six: List<Text> = [
+    "latitude=52", "longitude=1", "radius_km=50", "date=2026-01-07", "max_sites=1", "recent_days=7",
+  ]
+  at = each(0..6)
+  with_server(() => {
+    (name, value) = six[at].cut('=')
+    others = "/suggestions?" + six.filter(pair => pair != six[at]).join("&")
+    right = admin().get("{others}&{six[at]}")
+    expect right.status() == 200
+    expect admin().get("{others}&&%{Int(name[0]).hex(2)}{six[at][1..]}&").body == right.body
+
+    var slips: List<Text> = [name.upper_ascii(), "{name}s"]
+    for left_out in 0..name.size { slips.push("{name[..left_out]}{name[left_out + 1..]}") }
+    for slip in slips {
+      for sent in ["{slip}={value else ""}", "{slip}=", slip] {
+        expect refuses(admin().get("{others}&{sent}"), slip)
+        expect refuses(admin().get("{others}&{sent}&{six[at]}"), slip)
+      }
+    }
+
+    for (method, path) in served_routes() {
+      if method != "GET" or path == "/suggestions" or path.contains(":") { continue }
+      expect admin().get("{path}?{slips[0]}=1").status() == 200
+    }
   })
 }
 
