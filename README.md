@@ -68,6 +68,9 @@ a name works everywhere else, but to change its marks, you have to give it a nam
 doesn't catch every look-alike: an invisible character, or an accent that's encoded another way, still
 makes a different name, and so a species with marks of its own.
 
+`GET /suggestions` answers 400 to any parameter but its six, even an empty one, and names the first
+such in `field`. Other routes ignore a parameter that they don't know.
+
 The answer to `GET /suggestions` has:
 - `suggestions`: the sites to visit, best first. `added_species` is how many new species a site is
   expected to add to those before it. Each of its `species` has the `reports` and `outings` behind
@@ -170,7 +173,7 @@ reports than outings.
   stories run with and without others' protected sightings, and a member's replies have to match,
   with `recent_days` and without. Another test tries every route, including any that's added later.
   How long a reply takes isn't compared.
-- Which names a species may have.
+- Which names a species may have, and which parameters a search may.
 - That no other route lifts a protection, and that one outlasts a change that races it (15).
 - That a correction keeps its birds and its member's list, counts at just one site and date, and
   changes nothing if it's refused (12, 13, 14). Also that its birds don't vouch for themselves (6).

@@ -3,6 +3,7 @@ import error
 import format
 import json { Json }
 import time { Date }
+import url
 import server/db { Tx }
 import server/http { SignedIn }
 import server/slots
@@ -39,6 +40,22 @@ data Trip is http.Query {
 // This is apart from Trip, where an empty value is the same as none. Here it gets 400.
 data Recency { recent_days: DayCount? = none }
 Recency is http.Query { null_is_none = false }
+
+// The fields of Trip and Recency.
+const parameters: List<Text> = [
+  "latitude", "longitude", "radius_km", "date", "max_sites", "recent_days",
+]
+
+// The library ignores any other, so a misspelt search would be answered as if it were right.
+fn refuse_unknown_parameters(request: http.Request) {
+  query = request.target().cut('?').1 else return
+  for sent in url.parse_query(query) {
+    if not parameters.has(sent.name) {
+      unknown = error.bad_request("isn't a known parameter", code: "unknown_name")
+      fail error.with_field(unknown, sent.name)
+    }
+  }
+}
 
 // An optional field is only sent with `recent_days`, unless its record writes null.
 data Advice is Json {
@@ -106,7 +123,15 @@ SiteSummary is Json { writes_null = true }
 const most_at_once = 6
 
 // The caller is only admitted when their turn comes, since their role may have changed by then.
-fn suggest(by: SignedIn<Bearer>, request: http.Request, trip: Trip, recency: Recency) -> Advice {
+fn suggest(
+  by: SignedIn<Bearer>,
+  request: http.Request,
+  sent_trip: http.Later<Trip>,
+  sent_recency: http.Later<Recency>,
+) -> Advice {
+  // This comes first, so that a misspelt name is reported in place of the one that's missing.
+  refuse_unknown_parameters(request)
+  (trip, recency) = (sent_trip.read(), sent_recency.read())
   slots.run_when_free("suggestions", () => most_at_once, 20s, max_per_tenant: 1, () => {
     facts = db.snapshot(tx => {
       member = access.admit_member(by, edit tx)
