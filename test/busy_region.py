@@ -18,13 +18,15 @@ WIDEST = "/suggestions?latitude=52&longitude=1&radius_km=500&max_sites=10&date=2
 RECENT = WIDEST.replace("2025", "2024") + "&recent_days=21"
 
 
-def call(token, method, path, body=None, expect=200):
+def call(token, method, path, body=None, expect=200, key=None):
     request = urllib.request.Request(
         os.environ["URL"] + path,
         method=method,
         data=None if body is None else json.dumps(body, separators=(",", ":")).encode(),
         headers={"Authorization": f"Bearer {token}", "Content-Type": "application/json"},
     )
+    if key is not None:
+        request.add_header("Idempotency-Key", key)
     try:
         reply = urllib.request.urlopen(request, timeout=60)
     except urllib.error.HTTPError as refusal:
@@ -112,6 +114,9 @@ def try_largest_requests(veteran, newcomer, collector):
         sighting["note"] = "n" * 1000
     sent = timed("longest checklist", lambda: call(collector, "POST", "/checklists", longest, 201))
     assert len(sent["sightings"]) == 1000
+    visit = {"site_id": 1, "date": "2025-05-16"}
+    refusal = call(collector, "PUT", f"/checklists/{sent['id']}/visit", visit, 400, key="")
+    assert refusal["code"] == "odd_key"
     corrected = timed("correcting it", lambda: correct(collector, sent["id"]))
     assert corrected["sightings"] == sent["sightings"]
     timed("a veteran's correction", lambda: correct(veteran, 1, date="2025-11-01"))
@@ -124,6 +129,17 @@ def try_largest_requests(veteran, newcomer, collector):
     timed("listing every species", lambda: call(collector, "POST", "/life-list", everything, 204))
     assert call(collector, "GET", WIDEST)["missing_species"] == []
     assert call(collector, "GET", RECENT)["news"] == []
+
+
+def try_a_late_verdict(member):
+    # Nothing is unusual so far away, so the longest checklist is accepted whole.
+    remote = call(ADMIN, "POST", "/sites", {"name": "Remote", "latitude": 0, "longitude": 0}, 201)["id"]
+    unprotected = [each for each in range(1, SPECIES) if each % 50][:1000]
+    sent = call(member, "POST", "/checklists", checklist(unprotected, site_id=remote), 201)
+    [listed] = call(ADMIN, "GET", f"/sightings?status=accepted&site_id={remote}&species_id=1")["items"]
+    timed("correcting 1,000 accepted birds", lambda: correct(member, sent["id"], remote))
+    verdict = {"verdict": "rejected", "was": "accepted"}
+    call(ADMIN, "POST", f"/sightings/{listed['id']}/review", verdict, 404)
 
 
 def try_a_crowd(members):
@@ -178,6 +194,7 @@ try:
     members = [add_member(number) for number in range(MEMBERS)]
     timed("filling the region", fill_region)
     try_largest_requests(*members[:3])
+    try_a_late_verdict(members[2])
     try_a_crowd(members[1:])
     timed("reaching the quota", try_the_quota)
 finally:

@@ -3,7 +3,7 @@ import keys { KeyChecks }
 import tasks
 import server/scenarios { Reply, served_routes }
 import ./every_route { add_sample_rows, sample_request }
-import ./helpers { add_species, admin, species_body, test_keys, with_server }
+import ./helpers { add_species, admin, species_body, test_keys, with_keys, with_server }
 import ./two_sites { with_history }
 
 with scenarios
@@ -54,6 +54,17 @@ test "a protection is lifted on request, and that field makes no other differenc
 
     new = species_body("Dodo", lift_protection: each(true, false))
     expect admin().post("/species", new).status() == 400
+  })
+}
+
+test "a lift that's repeated under its key doesn't undo a later protection" {
+  with_server(() => {
+    _ = add_species("Harrier", is_protected: each(true, false))
+    lift = with_keys(admin(), ["k"])
+      .new_request("PUT", "/species/1", species_body("Harrier", lift_protection: true))
+    expect lift.send().status() == 200 and not is_protected()
+    expect change(species_body("Harrier", is_protected: true)).status() == 200
+    expect lift.send().status() == 200 and is_protected()
   })
 }
 
