@@ -147,7 +147,8 @@ had 20 or more outings in that season and none reported it.
   A pending sighting stays pending, and a rejected one stays rejected (6, 12).
 
 **Proved of a change to a species:** it's refused for its marks exactly when it would lift a protection
-without `lift_protection: true` (15). Otherwise the species takes the name and the marks that were sent.
+without `lift_protection: true` (15). Otherwise the row that's to be saved has the name and the marks
+that were sent. Refusing a name, for its white space or because it's taken, is only tested.
 
 **Checked at run time by the database,** whichever route or program writes:
 - No verdict stands from someone who has a checklist in that sighting's outing, and a sighting that
@@ -173,8 +174,8 @@ reports than outings.
   stories run with and without others' protected sightings, and a member's replies have to match,
   with `recent_days` and without. Another test tries every route, including any that's added later.
   How long a reply takes isn't compared.
-- Which names a species may have, and which parameters a search may.
-- That no other route lifts a protection, and that one outlasts a change that races it (15).
+- That a search refuses a parameter that it doesn't know.
+- That no other route lifts a protection, and that a protection outlasts a change that races it (15).
 - That a correction keeps its birds and its member's list, counts at just one site and date, and
   changes nothing if it's refused (12, 13, 14). Also that its birds don't vouch for themselves (6).
   The model and the comparison of protected sightings make corrections, and
