@@ -1,10 +1,12 @@
 #!/usr/bin/env python3
 """Runs the built server on a busy region, with the largest requests and many members at once.
 
-CHECKLISTS sets how much history the region has.
+CHECKLISTS sets how much history the region has. Each run draws a new region, and prints the SEED
+that draws it again.
 """
 import json
 import os
+import random
 import subprocess
 import time
 import urllib.error
@@ -13,6 +15,7 @@ from concurrent.futures import ThreadPoolExecutor
 
 ADMIN = "the-admin-token-of-this-script"
 CHECKLISTS = int(os.environ.get("CHECKLISTS", 20_000))
+SEED = float(os.environ.get("SEED", random.random()))
 SPECIES, SITES, MEMBERS, QUOTA = 11_000, 2_000, 16, 50_000
 WIDEST = "/suggestions?latitude=52&longitude=1&radius_km=500&max_sites=10&date=2025-05-15"
 RECENT = WIDEST.replace("2025", "2024") + "&recent_days=21"
@@ -44,8 +47,8 @@ def timed(label, work):
 
 
 def sql(statements):
-    command = ["psql", "-q", "-v", "ON_ERROR_STOP=1", os.environ["DATABASE_URL"]]
-    subprocess.run(command, input=statements, text=True, check=True)
+    command = ["psql", "-qAt", "-v", "ON_ERROR_STOP=1", os.environ["DATABASE_URL"]]
+    return subprocess.run(command, input=statements, stdout=subprocess.PIPE, text=True, check=True).stdout
 
 
 def wait_for_server():
@@ -65,7 +68,9 @@ def add_member(number):
 def fill_region():
     # The sites are within about 300 km, and each checklist has some 15 of 400 local species. The
     # first member has sent the history, up to as much of it as they may keep.
+    print(f"SEED={SEED}", flush=True)
     sql(f"""
+        select setseed({SEED});
         insert into species (name, is_rare, is_protected)
           select 'Species ' || n, false, n % 50 = 0 from generate_series(1, {SPECIES}) n;
         insert into site (name, latitude, longitude)
@@ -96,6 +101,22 @@ def correct(member, checklist_id, site_id=1, date="2025-05-16"):
     return corrected
 
 
+def reported_near_site_1(first_day, last_day, without_checklist):
+    """Returns the species with a report that counts within 50 km, between those days of any year."""
+    rows = sql(f"""
+        select distinct species_id
+        from sighting join checklist on checklist.id = checklist_id
+        join outing on outing.id = outing_id join site on site.id = site_id
+        join site center on center.id = 1
+        where is_complete and status in ('accepted', 'confirmed') and checklist.id <> {without_checklist}
+          and to_char(date, 'MM-DD') between '{first_day}' and '{last_day}'
+          and sind(site.latitude) * sind(center.latitude)
+            + cosd(site.latitude) * cosd(center.latitude) * cosd(site.longitude - center.longitude)
+            >= cos(50 / 6371.0);
+    """)
+    return {int(row) for row in rows.split()}
+
+
 def try_largest_requests(veteran, newcomer, collector):
     advice = timed("widest suggestions", lambda: call(newcomer, "GET", WIDEST))
     assert len(advice["suggestions"]) == 10 and len(advice["sites"]) == SITES
@@ -109,16 +130,27 @@ def try_largest_requests(veteran, newcomer, collector):
     timed("a veteran's checklists", lambda: call(veteran, "GET", "/checklists"))
     call(veteran, "POST", "/checklists", checklist([1]), 409 if CHECKLISTS >= QUOTA else 201)
 
+    # This bird's only report is on the first day of May 15's season, which isn't in May 16's.
+    early_bird = 999
+    call(newcomer, "POST", "/checklists", checklist([early_bird], date="2024-04-24"), 201)
+    [report] = call(ADMIN, "GET", f"/sightings?species_id={early_bird}")["items"]
+    call(ADMIN, "POST", f"/sightings/{report['id']}/review", {"verdict": "confirmed"}, 204)
+
     longest = checklist(range(1, 1001))
     for sighting in longest["sightings"]:
         sighting["note"] = "n" * 1000
     sent = timed("longest checklist", lambda: call(collector, "POST", "/checklists", longest, 201))
     assert len(sent["sightings"]) == 1000
+    assert sent["sightings"][early_bird - 1]["status"] == "accepted"
     visit = {"site_id": 1, "date": "2025-05-16"}
     refusal = call(collector, "PUT", f"/checklists/{sent['id']}/visit", visit, 400, key="")
     assert refusal["code"] == "odd_key"
     corrected = timed("correcting it", lambda: correct(collector, sent["id"]))
-    assert corrected["sightings"] == sent["sightings"]
+    usual = reported_near_site_1("04-25", "06-06", without_checklist=sent["id"])
+    assert early_bird not in usual
+    assert corrected["sightings"] == [
+        each if each["species_id"] in usual else {**each, "status": "pending"} for each in sent["sightings"]
+    ]
     timed("a veteran's correction", lambda: correct(veteran, 1, date="2025-11-01"))
     call(collector, "POST", "/checklists", checklist(range(1, 1002)), 400)
     for status in ["pending", "accepted"]:
