@@ -59,8 +59,9 @@ None.
   shares, even to join another (409). Its member deletes it and sends another, with the outing's code
   if it was shared. A code stops working when its outing has no checklist left.
 - A join or a correction that's repeated under its idempotency key shows the checklist as it is now.
-  Other repeats get the first reply. A correction's key is only compared with other corrections', and
-  its repeat gets 404 once the checklist has been deleted.
+  A correction's key is only compared with other corrections', and its repeat gets 404 once the
+  checklist has been deleted. A repeated `POST /checklists` gets 409 `already_done` if the checklist
+  has been deleted, or its reply was over 1 MiB. Other repeats get the first reply.
 - A complete checklist may have no birds. One with a pending or rejected sighting still counts, as if
   that species hadn't been reported.
 - A checklist's date has to have begun somewhere on Earth.
