@@ -2,7 +2,7 @@ import keys { KeyChecks }
 import server/scenarios { wait }
 import server/test_db
 import ./helpers {
-  Visit, add_member, add_site, add_species, submit, test_keys, try_submit, with_server,
+  NewChecklist, add_member, add_site, add_species, submit, test_keys, try_submit, with_server,
 }
 
 with scenarios
@@ -38,11 +38,13 @@ test "a checklist is kept as it was sent, and only its member can reach it" {
 test "a checklist that makes no sense is refused whole" {
   with_server(() => {
     (ann, site_id, wren) = (add_member("ann"), add_site("Marsh"), add_species("Wren"))
-    expect try_submit(ann, Visit { site_id: 99 }).status() == 400
-    expect try_submit(ann, Visit { site_id, species: [wren, 99] }).contains("unknown_species")
-    expect try_submit(ann, Visit { site_id, species: [wren, wren] }).contains("repeated_species")
-    expect try_submit(ann, Visit { site_id, date: "2027-02-29" }).status() == 400
-    expect try_submit(ann, Visit { site_id, date: "0000-01-01" }).contains("no_such_date")
+    expect try_submit(ann, NewChecklist { site_id: 99 }).status() == 400
+    expect try_submit(ann, NewChecklist { site_id, species: [wren, 99] })
+      .contains("unknown_species")
+    expect try_submit(ann, NewChecklist { site_id, species: [wren, wren] })
+      .contains("repeated_species")
+    expect try_submit(ann, NewChecklist { site_id, date: "2027-02-29" }).status() == 400
+    expect try_submit(ann, NewChecklist { site_id, date: "0000-01-01" }).contains("no_such_date")
     expect ann.post("/checklists", `{"site_id":1,"date":"2027-03-01","sightings":[]}`).status()
       == 400
     expect test_db.rows("select id from outing").is_empty()
@@ -51,7 +53,8 @@ test "a checklist that makes no sense is refused whole" {
 
 test "a date is accepted once it has begun somewhere" {
   with_server(() => {
-    (ann, tomorrow) = (add_member("ann"), Visit { site_id: add_site("Marsh"), date: "2027-03-02" })
+    (ann, tomorrow) =
+      (add_member("ann"), NewChecklist { site_id: add_site("Marsh"), date: "2027-03-02" })
     wait(55m)
     expect try_submit(ann, tomorrow).contains("future_date")
     wait(10m)
@@ -62,9 +65,9 @@ test "a date is accepted once it has begun somewhere" {
 test "a retry doesn't add a second checklist, even if a reply is lost" {
   with_server(() => {
     ann = add_member("ann").with_header("idempotency-key", "k")
-    visit = Visit { site_id: add_site("Marsh"), species: [add_species("Wren")] }
-    _ = simulate(only: [:lost_reply], () => try_submit(ann, visit))
-    _ = submit(ann, visit)
+    checklist = NewChecklist { site_id: add_site("Marsh"), species: [add_species("Wren")] }
+    _ = simulate(only: [:lost_reply], () => try_submit(ann, checklist))
+    _ = submit(ann, checklist)
     expect ann.get("/checklists").int_at("items.size") == 1
   })
 }

@@ -3,7 +3,7 @@ import random { Rng }
 import server/scenarios { Reply, TestClient }
 import server/test_db
 import ./helpers {
-  Visit, add_member, add_reviewer, add_site, add_species, admin, correct, join, review,
+  NewChecklist, add_member, add_reviewer, add_site, add_species, admin, correct, join, review,
   species_body, try_submit,
 }
 
@@ -160,7 +160,7 @@ fn Club.find_sighting(self, number: Number, bird: Bird) -> (Int, Text) {
 pub fn Club.make(edit self, call: Call) -> Reply {
   match call {
     :submit(sent, along_with) => {
-      reply = try_submit(@client(sent.by), Visit {
+      reply = try_submit(@client(sent.by), NewChecklist {
         site_id: sent.place.id(),
         species: sent.birds.map(bird => bird.id()),
         date: sent.day.date,

@@ -7,7 +7,7 @@ import server/scenarios { Reply, served_routes }
 import server/test_db
 import ./every_route { add_sample_rows, sample_request }
 import ./helpers {
-  Visit, add_member, add_reviewer, add_site, add_species, admin, correct, join, review,
+  NewChecklist, add_member, add_reviewer, add_site, add_species, admin, correct, join, review,
   species_body, submit, submit_many, suggestions, test_keys, try_submit, with_keys, with_server,
 }
 import ./two_sites { Region, site_a, site_b, with_history }
@@ -67,9 +67,9 @@ test "case 1: a corrected checklist belongs to its new site and date alone" {
 test "case 2: the old code stops working, and the new one can be shared" {
   with_history(region => {
     code = region.correct(site_b, "2026-01-06").text_at("outing_code")
-    as_it_was = Visit { site_id: site_a, date: "2026-01-05", outing_code: region.first_code }
+    as_it_was = NewChecklist { site_id: site_a, date: "2026-01-05", outing_code: region.first_code }
     expect try_submit(region.bo, as_it_was).status() == 400
-    _ = submit(region.bo, Visit { site_id: site_b, date: "2026-01-06", outing_code: code })
+    _ = submit(region.bo, NewChecklist { site_id: site_b, date: "2026-01-06", outing_code: code })
     expect region.outings() == (5, 6)
   })
 }
@@ -94,7 +94,8 @@ test "case 3: a new date may be in another year, or another season" {
 
 test "case 4: a corrected checklist can join its companion's outing" {
   with_history(region => {
-    code = submit(region.bo, Visit { site_id: site_a, date: "2026-01-04" }).text_at("outing_code")
+    code =
+      submit(region.bo, NewChecklist { site_id: site_a, date: "2026-01-04" }).text_at("outing_code")
     expect join(region.ann, region.id, code).status() == 409
     expect region.correct(site_a, "2026-01-04").status() == 200 and region.outings() == (7, 5)
     expect join(region.ann, region.id, code).status() == 200 and region.outings() == (6, 5)
@@ -103,8 +104,8 @@ test "case 4: a corrected checklist can join its companion's outing" {
 
 test "case 5: a shared checklist can't be corrected, except to what it is" {
   with_history(region => {
-    along = Visit { site_id: site_a, date: "2026-01-05", outing_code: region.first_code }
-    bos = submit(region.bo, Visit { ..along, is_complete: each(true, false) }).int_at("id")
+    along = NewChecklist { site_id: site_a, date: "2026-01-05", outing_code: region.first_code }
+    bos = submit(region.bo, NewChecklist { ..along, is_complete: each(true, false) }).int_at("id")
     before = stored()
     for (member, id) in [(region.ann, region.id), (region.bo, bos)] {
       refusal = correct(member, id, site_b, "2026-01-06")
@@ -139,7 +140,7 @@ test "case 7: a correction that's refused changes nothing" {
     ] {
       refusal = region.correct(site_id, date)
       expect refusal.status() == 400
-      expect refusal.body == try_submit(region.ann, Visit { site_id, date }).body
+      expect refusal.body == try_submit(region.ann, NewChecklist { site_id, date }).body
     }
 
     for body in [`{"site_id":2}`, `{"date":"2026-01-06"}`] {
@@ -183,7 +184,7 @@ fn sighting_id(species_id: Int, status: Str = "pending") -> Int {
 
 // B's area then has this many complete outings in January, apart from Ann's.
 fn Region.watch(self, outings: Int) {
-  submit_many(@bo, outings - 10, Visit { site_id: site_b, date: "2025-01-03" })
+  submit_many(@bo, outings - 10, NewChecklist { site_id: site_b, date: "2025-01-03" })
 }
 
 test "a bird that's new to a well-watched area waits for a reviewer, and can't vouch for itself" {
@@ -191,7 +192,7 @@ test "a bird that's new to a well-watched area waits for a reviewer, and can't v
     region.watch(19)
     expect statuses(region.correct(site_b, "2026-01-06")) == "accepted"
 
-    _ = submit(region.bo, Visit { site_id: site_b, date: "2025-01-03" })
+    _ = submit(region.bo, NewChecklist { site_id: site_b, date: "2025-01-03" })
     expect statuses(region.correct(site_b, "2026-01-06")) == "accepted"
     expect statuses(region.correct(site_a, "2026-01-06")) == "pending"
     advice = region.search()
@@ -208,7 +209,7 @@ test "a bird can't be brought in from a place or a season where nothing is unusu
     region.watch(20)
     (teal, remote) = (add_species("Teal"), add_site("Remote", 58.0))
     for (site_id, date) in [(remote, "2026-01-06"), (site_b, "2026-07-01")] {
-      sent = submit(region.bo, Visit {
+      sent = submit(region.bo, NewChecklist {
         site_id,
         date,
         species: [diver, teal],
@@ -232,7 +233,8 @@ test "a correction reopens a confirmed rarity, and neither lifts a rejection nor
     (roller, teal, jay) =
       (add_species("Roller", is_rare: true), add_species("Teal"), add_species("Jay"))
     species = [hoopoe, owl, roller, teal, jay]
-    id = submit(region.bo, Visit { site_id: site_a, date: "2026-01-05", species }).int_at("id")
+    id = submit(region.bo, NewChecklist { site_id: site_a, date: "2026-01-05", species })
+      .int_at("id")
     for bird in [hoopoe, owl, teal] {
       expect review(admin(), sighting_id(bird), "confirmed").status() == 204
     }
@@ -265,8 +267,8 @@ test "a correction goes by how its species are marked now" {
 test "a reviewer who only saw a sighting at its old site can't make it count at the new one" {
   with_history(region => {
     (rae, hoopoe) = (add_reviewer("rae"), add_species("Hoopoe", is_rare: true))
-    visit = Visit { site_id: site_a, date: "2026-01-05", species: [hoopoe] }
-    id = submit(region.bo, visit).int_at("id")
+    checklist = NewChecklist { site_id: site_a, date: "2026-01-05", species: [hoopoe] }
+    id = submit(region.bo, checklist).int_at("id")
     (seen, was) = (sighting_id(hoopoe), each("pending", "rejected"))
     if was == "rejected" { expect review(rae, seen, "rejected").status() == 204 }
 
@@ -325,7 +327,8 @@ test "a verdict lands exactly if its checklist hasn't moved since it was listed"
     all_statuses = ["accepted", "pending", "confirmed", "rejected"]
     species = all_statuses.map(status => add_species(status, is_rare: status == "pending"))
     var at = Target.as_sent, has_moved = false
-    id = submit(region.bo, Visit { site_id: at.site_id, date: at.date, species }).int_at("id")
+    id = submit(region.bo, NewChecklist { site_id: at.site_id, date: at.date, species })
+      .int_at("id")
     for i in 2..4 {
       _ = review(admin(), sighting_id(species[i], "accepted"), all_statuses[i], "accepted")
     }
@@ -333,7 +336,7 @@ test "a verdict lands exactly if its checklist hasn't moved since it was listed"
     listed = List.filled_by(4, i => sighting_id(species[i], all_statuses[i]))
     for (target, is_shared) in attempts {
       outing_code = region.bo.get("/checklists/{id}").text_at("outing_code")
-      along = Visit { site_id: at.site_id, date: at.date, outing_code }
+      along = NewChecklist { site_id: at.site_id, date: at.date, outing_code }
       companion = if is_shared { some(submit(region.cy, along).int_at("id")) } else { none }
       if correct(region.bo, id, target.site_id, target.date).status() == 200 and target != at {
         at = target
@@ -362,7 +365,7 @@ test "a repeat doesn't undo a later correction, even if the first reply was lost
   with_server(() => {
     (ann, site_id) = (add_member("ann"), add_site("A"))
     (keyed, id) =
-      (ann.with_header("idempotency-key", "k"), submit(ann, Visit { site_id }).int_at("id"))
+      (ann.with_header("idempotency-key", "k"), submit(ann, NewChecklist { site_id }).int_at("id"))
     _ = simulate(only: [:lost_reply], () => correct(keyed, id, site_id, "2026-01-06"))
     expect correct(keyed, id, site_id, "2026-01-06").text_at("date") == "2026-01-06"
 
@@ -378,7 +381,7 @@ test "a repeat doesn't undo a later correction, even if the first reply was lost
 test "a key is for one request, and is its member's own" {
   with_history(region => {
     keyed = region.ann.with_header("idempotency-key", "k")
-    other = submit(region.ann, Visit { site_id: site_a }).int_at("id")
+    other = submit(region.ann, NewChecklist { site_id: site_a }).int_at("id")
     expect correct(keyed, region.id, site_b, "2026-01-06").status() == 200
     before = stored()
     for refusal in [
@@ -419,7 +422,7 @@ test "an odd key means what it does on other routes" {
     key = each("", `""`, `"k"`, "a b", "a,b", "é", "k".repeat(20_000))
     keyed = with_keys(region.ann, List.filled(each(1, 2), key))
     for date in ["2026-01-03", "2026-01-04"] {
-      sent = try_submit(keyed, Visit { site_id: site_b, date })
+      sent = try_submit(keyed, NewChecklist { site_id: site_b, date })
       corrected = correct(keyed, region.id, site_b, date)
       expect corrected.status() == if sent.status() == 201 { 200 } else { sent.status() }
       if sent.status() == 400 { expect corrected.body == sent.body }
@@ -464,7 +467,7 @@ test "a correction that gets 200 is made, unless it repeats one under its key" {
 test "a verdict that races a correction doesn't count at the new site" {
   with_history(region => {
     (rae, hoopoe) = (add_reviewer("rae"), add_species("Hoopoe", is_rare: true))
-    id = submit(region.bo, Visit { site_id: site_a, species: [hoopoe] }).int_at("id")
+    id = submit(region.bo, NewChecklist { site_id: site_a, species: [hoopoe] }).int_at("id")
     seen = sighting_id(hoopoe)
     answers = simulate(only: [], () => tasks.map_index(2, i => {
       if i == 0 {
@@ -482,7 +485,7 @@ test "a verdict that races a correction doesn't count at the new site" {
 test "a rejection that races a correction either comes first or misses" {
   with_server(() => {
     (ann, site_id) = (add_member("ann"), add_site("A"))
-    id = submit(ann, Visit { site_id, species: [add_species("Diver")] }).int_at("id")
+    id = submit(ann, NewChecklist { site_id, species: [add_species("Diver")] }).int_at("id")
     seen = sighting_id(diver, "accepted")
     replies = simulate(only: [], () => tasks.map_index(2, i => {
       if i == 0 {
@@ -500,7 +503,7 @@ test "a rejection that races a correction either comes first or misses" {
 
 test "a companion who arrives during a correction is neither moved nor left behind" {
   with_history(region => {
-    along = Visit { site_id: site_a, date: "2026-01-05", outing_code: region.first_code }
+    along = NewChecklist { site_id: site_a, date: "2026-01-05", outing_code: region.first_code }
     answers = simulate(only: [], () => tasks.map_index(2, i => {
       if i == 0 {
         region.correct(site_b, "2026-01-06").status()

@@ -3,18 +3,18 @@
 import json { Json }
 import server/scenarios { Call, TestClient }
 import server/test_db
-import ./helpers { Visit, add_member, add_site, add_species, species_body, submit }
+import ./helpers { NewChecklist, add_member, add_site, add_species, species_body, submit }
 
 // Call this first. Bo is account 2, and his sighting, which is number 1, waits for a reviewer.
 pub fn add_sample_rows() {
   (bo, site_id) = (add_member("bo"), add_site("Wood"))
-  _ = submit(bo, Visit { site_id, species: [add_species("Hoopoe", is_rare: true)] })
+  _ = submit(bo, NewChecklist { site_id, species: [add_species("Hoopoe", is_rare: true)] })
 }
 
 // The client has to be an admin. This gives them the records that the request needs, and
 // their checklist is far longer than any of the requests.
 pub fn sample_request(client: TestClient, method: Str, pattern: Str) -> Call {
-  long = Visit { site_id: 1, species: [1], note_on_each: "🐦".repeat(1000) }
+  long = NewChecklist { site_id: 1, species: [1], note_on_each: "🐦".repeat(1000) }
   own_checklist = submit(client, long).int_at("id")
   expect client.post("/life-list", `{"species_ids":[1]}`).status() == 204
   id = if pattern.starts_with("/checklists") {
@@ -44,7 +44,7 @@ fn body_for(route: Str) -> Text {
     "PUT /species/:id" => species_body("Roller", is_rare: true)
     "POST /sites" | "PUT /sites/:id" => `{"name":"Nest","latitude":52,"longitude":1}`
     "POST /sightings/:id/review" => `{"verdict":"confirmed"}`
-    "POST /checklists" => Visit { site_id: 1 }.body()
+    "POST /checklists" => NewChecklist { site_id: 1 }.body()
     "PUT /checklists/:id/outing" => {
       bos_code = test_db.rows("select code from outing where id = 1")[0][0]
       json.object().put("outing_code", bos_code).finish()

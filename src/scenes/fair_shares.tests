@@ -5,8 +5,8 @@ import server/scenarios { served_routes, wait }
 import server/test_db
 import ./every_route { add_sample_rows, sample_request }
 import ./helpers {
-  Visit, add_site, add_species, join, submit, add_account, add_member, hold_up_records, test_keys,
-  with_server,
+  NewChecklist, add_site, add_species, join, submit, add_account, add_member, hold_up_records,
+  test_keys, with_server,
 }
 
 with scenarios
@@ -78,7 +78,12 @@ fn bytes_kept() -> Int {
 test "joining an outing again and again doesn't store a copy of the checklist each time" {
   with_server(() => {
     (ann, species) = (add_member("ann"), List.filled_by(20, i => add_species("Bird {i}")))
-    sent = submit(ann, Visit { site_id: add_site("Wood"), species, note_on_each: "n".repeat(1000) })
+    sent = submit(ann, NewChecklist {
+      site_id: add_site("Wood"),
+      species,
+      note_on_each: "n".repeat(1000),
+    })
+
     for key in ["a", "b", "c", "a"] {
       joined = join(ann.with_header("idempotency-key", key), 1, sent.text_at("outing_code"))
       expect joined.body == sent.body

@@ -62,34 +62,36 @@ pub fn add_site(name: Str, latitude: F64 = 52.0, longitude: F64 = 1.0) -> Int {
   admin().post("/sites", body.finish()).int_at("id")
 }
 
-data Seen is Json { species_id: Int, note: Text? }
+data Seen is Json { species_id: Int, count: Int?, note: Text? }
 
-// A checklist to send.
-pub data Visit {
+pub data NewChecklist {
   site_id: Int,
   species: List<Int> = [],
   date: Text = "2027-03-01",
   is_complete: Bool = true,
   outing_code: Text? = none,
+  count_of_each: Int? = none,
   note_on_each: Text? = none,
 }
 
-pub fn Visit.body(self) -> Text {
+pub fn NewChecklist.body(self) -> Text {
+  sightings =
+    @species.map(species_id => Seen { species_id, count: @count_of_each, note: @note_on_each })
   json.object()
     .put("site_id", @site_id)
     .put("date", @date)
     .put("is_complete", @is_complete)
     .put("outing_code", @outing_code)
-    .put("sightings", @species.map(species_id => Seen { species_id, note: @note_on_each }))
+    .put("sightings", sightings)
     .finish()
 }
 
-pub fn try_submit(client: TestClient, visit: Visit) -> Reply {
-  client.post("/checklists", visit.body())
+pub fn try_submit(client: TestClient, checklist: NewChecklist) -> Reply {
+  client.post("/checklists", checklist.body())
 }
 
-pub fn submit(client: TestClient, visit: Visit) -> Reply {
-  reply = try_submit(client, visit)
+pub fn submit(client: TestClient, checklist: NewChecklist) -> Reply {
+  reply = try_submit(client, checklist)
   expect reply.status() == 201
   reply
 }
@@ -110,8 +112,8 @@ pub fn review(client: TestClient, sighting_id: Int, verdict: Str, was: Str = "pe
 }
 
 // Sends `outings` checklists, each for an outing of its own.
-pub fn submit_many(client: TestClient, outings: Int, visit: Visit) {
-  for _ in 0..outings { _ = submit(client, visit) }
+pub fn submit_many(client: TestClient, outings: Int, checklist: NewChecklist) {
+  for _ in 0..outings { _ = submit(client, checklist) }
 }
 
 // Asks from where `add_site` puts a site by default.

@@ -1,7 +1,7 @@
 import keys { KeyChecks }
 import server/scenarios { TestClient }
 import ./helpers {
-  Visit, add_member, add_site, add_species, admin, review, submit, test_keys, with_server,
+  NewChecklist, add_member, add_site, add_species, admin, review, submit, test_keys, with_server,
 }
 
 with scenarios
@@ -16,9 +16,9 @@ test "the list follows a member's own checklists, complete or not" {
   with_server(() => {
     (ann, bo, site_id) = (add_member("ann"), add_member("bo"), add_site("Marsh"))
     (wren, teal, hoopoe) = (add_species("Wren"), add_species("Teal"), add_species("Hoopoe", true))
-    code = submit(ann, Visit { site_id, species: [hoopoe] }).text_at("outing_code")
-    _ = submit(ann, Visit { site_id, species: [wren], is_complete: false })
-    _ = submit(bo, Visit { site_id, species: [teal], outing_code: code })
+    code = submit(ann, NewChecklist { site_id, species: [hoopoe] }).text_at("outing_code")
+    _ = submit(ann, NewChecklist { site_id, species: [wren], is_complete: false })
+    _ = submit(bo, NewChecklist { site_id, species: [teal], outing_code: code })
     expect names(ann) == "Wren Hoopoe" and names(bo) == "Teal"
 
     expect review(admin(), 1, "rejected").status() == 204
@@ -40,7 +40,7 @@ test "species can be added and removed by hand" {
       expect ann.post("/life-list", `{"species_ids":[2,1,2]}`).status() == 204
     }
 
-    _ = submit(ann, Visit { site_id, species: [wren] })
+    _ = submit(ann, NewChecklist { site_id, species: [wren] })
     expect names(ann) == "Wren Teal" and names(bo) == ""
     expect ann.get("/life-list").json_at("items.0.is_on_checklist") == "true"
     expect ann.get("/life-list").json_at("items.1.is_on_checklist") == "false"

@@ -5,8 +5,8 @@ import tasks
 import server/scenarios { Reply, served_routes, wait }
 import ./every_route { add_sample_rows, sample_request }
 import ./helpers {
-  Visit, add_account, add_member, add_reviewer, add_site, add_species, admin, hold_up_records,
-  review, submit, suggestions, test_keys, with_server,
+  NewChecklist, add_account, add_member, add_reviewer, add_site, add_species, admin,
+  hold_up_records, review, submit, suggestions, test_keys, with_server,
 }
 
 with scenarios
@@ -40,7 +40,11 @@ test "a demoted admin can't undo it by a request that they had begun" {
 test "a search that waits for its turn while its reviewer is demoted has no protected species" {
   with_server(() => {
     (rae, bo) = (add_reviewer("rae"), add_member("bo"))
-    _ = submit(bo, Visit { site_id: add_site("Wood"), species: [add_species("Owl", true, true)] })
+    _ = submit(bo, NewChecklist {
+      site_id: add_site("Wood"),
+      species: [add_species("Owl", true, true)],
+    })
+
     expect review(rae, 1, "confirmed").status() == 204 and suggestions(rae).contains("Owl")
 
     // Rae's first search is slow, so her second has to wait.

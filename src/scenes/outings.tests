@@ -3,7 +3,7 @@ import tasks
 import server/scenarios
 import server/test_db
 import ./helpers {
-  Visit, add_member, add_site, add_species, join, submit, test_keys, try_submit, with_server,
+  NewChecklist, add_member, add_site, add_species, join, submit, test_keys, try_submit, with_server,
 }
 
 with scenarios
@@ -15,12 +15,13 @@ test "companions share an outing by its code, and keep their own checklists" {
   with_server(() => {
     (ann, bo, cy) = (add_member("ann"), add_member("bo"), add_member("cy"))
     site_id = add_site("Marsh")
-    code = submit(ann, Visit { site_id, species: [add_species("Wren")] }).text_at("outing_code")
-    shared = submit(bo, Visit { site_id, outing_code: code })
+    code =
+      submit(ann, NewChecklist { site_id, species: [add_species("Wren")] }).text_at("outing_code")
+    shared = submit(bo, NewChecklist { site_id, outing_code: code })
     expect shared.text_at("outing_code") == code and shared.int_at("sightings.size") == 0
     expect bo.get("/checklists/1").status() == 404
 
-    late = submit(cy, Visit { site_id }).int_at("id")
+    late = submit(cy, NewChecklist { site_id }).int_at("id")
     expect count_outings() == 2
     expect join(bo, late, code).status() == 404
     for _ in 0..2 { expect join(cy, late, code).text_at("outing_code") == code }
@@ -35,16 +36,19 @@ test "companions share an outing by its code, and keep their own checklists" {
 test "an outing has one site, one date, and one checklist from each member" {
   with_server(() => {
     (ann, bo, site_id) = (add_member("ann"), add_member("bo"), add_site("Marsh"))
-    code = submit(ann, Visit { site_id }).text_at("outing_code")
-    expect try_submit(ann, Visit { site_id, outing_code: code }).status() == 409
-    expect join(ann, submit(ann, Visit { site_id }).int_at("id"), code).status() == 409
+    code = submit(ann, NewChecklist { site_id }).text_at("outing_code")
+    expect try_submit(ann, NewChecklist { site_id, outing_code: code }).status() == 409
+    expect join(ann, submit(ann, NewChecklist { site_id }).int_at("id"), code).status() == 409
 
-    for other in [Visit { site_id: add_site("Wood") }, Visit { site_id, date: "2026-03-01" }] {
-      expect try_submit(bo, Visit { ..other, outing_code: code }).contains("other_outing")
+    for other in [
+      NewChecklist { site_id: add_site("Wood") },
+      NewChecklist { site_id, date: "2026-03-01" },
+    ] {
+      expect try_submit(bo, NewChecklist { ..other, outing_code: code }).contains("other_outing")
       expect join(bo, submit(bo, other).int_at("id"), code).contains("other_outing")
     }
 
-    guess = Visit { site_id, outing_code: "00000000-0000-4000-8000-000000000000" }
+    guess = NewChecklist { site_id, outing_code: "00000000-0000-4000-8000-000000000000" }
     expect try_submit(bo, guess).contains("unknown_outing")
   })
 }
@@ -52,7 +56,7 @@ test "an outing has one site, one date, and one checklist from each member" {
 test "two members who join each other at once end up in one outing" {
   with_server(() => {
     (members, site_id) = ([add_member("ann"), add_member("bo")], add_site("Marsh"))
-    sent = members.map(member => submit(member, Visit { site_id }))
+    sent = members.map(member => submit(member, NewChecklist { site_id }))
     statuses = tasks.map_index(2, i => {
       join(members[i], sent[i].int_at("id"), sent[1 - i].text_at("outing_code")).status()
     })
@@ -66,9 +70,9 @@ test "a checklist can't leave its companions for another outing" {
   with_server(() => {
     (ann, bo, cy) = (add_member("ann"), add_member("bo"), add_member("cy"))
     site_id = add_site("Marsh")
-    together = submit(ann, Visit { site_id }).text_at("outing_code")
-    _ = submit(bo, Visit { site_id, outing_code: together })
-    apart = submit(cy, Visit { site_id }).text_at("outing_code")
+    together = submit(ann, NewChecklist { site_id }).text_at("outing_code")
+    _ = submit(bo, NewChecklist { site_id, outing_code: together })
+    apart = submit(cy, NewChecklist { site_id }).text_at("outing_code")
 
     for (member, id) in [(ann, 1), (bo, 2)] {
       refusal = join(member, id, apart)
@@ -87,7 +91,8 @@ test "a member who leaves as a companion arrives doesn't leave them behind" {
   with_server(() => {
     (ann, bo, cy) = (add_member("ann"), add_member("bo"), add_member("cy"))
     site_id = add_site("Marsh")
-    codes = [ann, bo, cy].map(member => submit(member, Visit { site_id }).text_at("outing_code"))
+    codes =
+      [ann, bo, cy].map(member => submit(member, NewChecklist { site_id }).text_at("outing_code"))
     statuses = simulate(only: [], () => tasks.map_index(2, i => {
       if i == 0 { join(ann, 1, codes[2]).status() } else { join(bo, 2, codes[0]).status() }
     }))

@@ -4,7 +4,7 @@ import server/request_search
 import server/scenarios { TestClient }
 import server/two_worlds
 import ./helpers {
-  Visit, add_member, add_reviewer, add_site, add_species, admin, correct, join, review,
+  NewChecklist, add_member, add_reviewer, add_site, add_species, admin, correct, join, review,
   species_body, submit, submit_many, suggestions, test_keys, with_server,
 }
 
@@ -13,7 +13,7 @@ with Keys, KeyChecks = test_keys()
 
 // Returns what a member is told when they probe for the species at the site.
 fn probe(member: TestClient, site_id: Int, species_id: Int) -> List<Text> {
-  sent = submit(member, Visit { site_id, species: [species_id] })
+  sent = submit(member, NewChecklist { site_id, species: [species_id] })
   expect member.delete("/checklists/{sent.int_at("id")}").status() == 204
   reads = ["/species", "/sites", "/life-list", "/checklists"].map(path => member.get(path).body)
   reads + [sent.json_at("sightings"), suggestions(member).body]
@@ -24,16 +24,16 @@ test "a member can't tell whether someone else has seen a protected species" {
     (ann, bo) = (add_member("ann"), add_member("bo"))
     (wren, owl) = (add_species("Wren"), add_species("Owl", is_protected: true))
     (marsh, wood) = (add_site("Marsh"), add_site("Wood", 52.1))
-    submit_many(bo, 15, Visit { site_id: marsh, species: [wren] })
-    submit_many(bo, 4, Visit { site_id: wood })
+    submit_many(bo, 15, NewChecklist { site_id: marsh, species: [wren] })
+    submit_many(bo, 4, NewChecklist { site_id: wood })
 
     // This is the wood's fifth outing and the area's twentieth, so it tips both over their limits.
-    without_owl = submit(bo, Visit { site_id: wood }).int_at("id")
+    without_owl = submit(bo, NewChecklist { site_id: wood }).int_at("id")
     expected = probe(ann, wood, owl)
     expect bo.delete("/checklists/{without_owl}").status() == 204
     expect probe(ann, wood, owl) != expected
 
-    _ = submit(bo, Visit { site_id: wood, species: [owl] })
+    _ = submit(bo, NewChecklist { site_id: wood, species: [owl] })
     id = admin().get("/sightings").int_at("items.0.id")
     expect probe(ann, wood, owl) == expected
     for (was, verdict) in [("pending", "rejected"), ("rejected", "confirmed")] {
@@ -52,24 +52,24 @@ test "no route tells a member of a protected sighting" {
   two_worlds.run(with_server, worlds => {
     (ann, bo) = (add_member("ann"), add_member("bo"))
     (site_id, owl) = (add_site("Wood"), add_species("Owl", is_protected: true))
-    submit_many(bo, 3, Visit { site_id })
+    submit_many(bo, 3, NewChecklist { site_id })
     with_owl = worlds.secretly_either(
       owner: bo,
       outsiders: [ann],
       () => {
-        sent = submit(bo, Visit { site_id, species: [owl] })
+        sent = submit(bo, NewChecklist { site_id, species: [owl] })
         expect review(admin(), 1, "confirmed").status() == 204
         sent
       },
-      () => submit(bo, Visit { site_id }),
+      () => submit(bo, NewChecklist { site_id }),
     )
 
     // Ann's is the fifth outing, so the site is known until she joins Bo's.
-    id = submit(ann, Visit { site_id }).int_at("id")
+    id = submit(ann, NewChecklist { site_id }).int_at("id")
     expect suggestions(ann).text_at("sites.0.status") == "known"
     expect suggestions(ann, "radius_km=50&recent_days=7").json_at("news") == "[]"
     expect join(ann, id, with_owl.text_at("outing_code")).status() == 200
-    _ = submit(ann, Visit { site_id })
+    _ = submit(ann, NewChecklist { site_id })
   })
 }
 
@@ -77,7 +77,7 @@ test "a new protection hides old sightings from members, but not from reviewers"
   with_server(() => {
     (ann, bo, rae) = (add_member("ann"), add_member("bo"), add_reviewer("rae"))
     (site_id, owl) = (add_site("Wood"), add_species("Owl"))
-    submit_many(bo, 5, Visit { site_id, species: [owl] })
+    submit_many(bo, 5, NewChecklist { site_id, species: [owl] })
     expect suggestions(ann).text_at("suggestions.0.species.0.name") == "Owl"
 
     expect admin().put("/species/{owl}", species_body("Owl", is_protected: true)).status() == 200
@@ -101,9 +101,14 @@ fn with_catalog(scene: fn()) {
 fn set_up_member(name: Str) -> Customer {
   (member, reviewer) = (add_member(name), add_reviewer("reviewer"))
   for is_complete in [true, false] {
-    body = Visit { site_id: 1, species: [1], is_complete }.body()
-    sent =
-      member.post("/checklists", body.replace("}]", `,"count":2,"note":"` + name + `'s note"}]`))
+    sent = submit(member, NewChecklist {
+      site_id: 1,
+      species: [1],
+      is_complete,
+      count_of_each: 2,
+      note_on_each: "{name}'s note",
+    })
+
     expect join(member, sent.int_at("id"), sent.text_at("outing_code")).status() == 200
     expect correct(member, sent.int_at("id"), 1, "2027-02-28").status() == 200
   }

@@ -2,7 +2,7 @@
 import keys { KeyChecks }
 import server/scenarios { Reply, TestClient }
 import ./helpers {
-  Visit, add_member, add_reviewer, admin, review, add_site, add_species, submit, submit_many,
+  NewChecklist, add_member, add_reviewer, admin, review, add_site, add_species, submit, submit_many,
   suggestions, test_keys, with_server,
 }
 
@@ -18,7 +18,7 @@ const site_b = 2
 data Region { ann: TestClient, bo: TestClient }
 
 fn Region.outing(self, site_id: Int, date: Str, species: [Int] = []) {
-  _ = submit(@bo, Visit { site_id, date, species })
+  _ = submit(@bo, NewChecklist { site_id, date, species })
 }
 
 fn Region.search(self, recent_days: Int = 7, date: Str = "2026-01-07") -> Reply {
@@ -30,7 +30,12 @@ fn with_history(last_visit_to_a: Str = "2024-01-05", scene: fn(Region)) {
   with_server(() => {
     region = Region { ann: add_member("ann"), bo: add_member("bo") }
     _ = (add_species("Vagrant"), add_species("Diver"), add_site("A", 52.1), add_site("B", 52.2))
-    submit_many(region.bo, 6, Visit { site_id: site_a, date: "2019-01-05", species: [vagrant] })
+    submit_many(region.bo, 6, NewChecklist {
+      site_id: site_a,
+      date: "2019-01-05",
+      species: [vagrant],
+    })
+
     for date in ["2023-01-05", last_visit_to_a] { region.outing(site_a, date) }
     for year in 2020..=2023 { region.outing(site_b, "{year}-01-05") }
     for date in ["2026-01-05", "2026-01-06"] { region.outing(site_b, date, [diver]) }
@@ -129,15 +134,21 @@ test "case 4: a one-off's reports are all in one run" {
 
 test "case 5: an incomplete checklist is news, and changes no chance or one-off" {
   with_history(region => {
-    partial = Visit { site_id: site_a, date: "2026-01-03", species: [vagrant], is_complete: false }
+    partial = NewChecklist {
+      site_id: site_a,
+      date: "2026-01-03",
+      species: [vagrant],
+      is_complete: false,
+    }
+
     _ = submit(region.bo, partial)
     region.outing(site_a, "2026-01-03")
-    shared = Visit { site_id: site_a, date: "2026-01-04" }
+    shared = NewChecklist { site_id: site_a, date: "2026-01-04" }
     code = submit(region.bo, shared).text_at("outing_code")
-    _ = submit(admin(), Visit { ..shared, outing_code: code })
+    _ = submit(admin(), NewChecklist { ..shared, outing_code: code })
 
     // Neither of these is a miss.
-    _ = submit(region.bo, Visit { ..shared, is_complete: false })
+    _ = submit(region.bo, NewChecklist { ..shared, is_complete: false })
     region.outing(site_a, "2026-01-08")
 
     expect chances(region.search()) == ["B Diver 0.7143"]
@@ -147,7 +158,7 @@ test "case 5: an incomplete checklist is news, and changes no chance or one-off"
 
 test "case 6: news may be of an unknown site, and names the nearest on the latest day" {
   with_history(region => {
-    submit_many(region.bo, 2, Visit {
+    submit_many(region.bo, 2, NewChecklist {
       site_id: add_site("C"),
       date: "2026-01-06",
       species: [diver],
@@ -237,14 +248,14 @@ test "recent_days is a whole number from 1 to 21, on any date" {
 
 test "a site with four outings is unknown, however recent they are" {
   with_history(region => {
-    visit = Visit { site_id: add_site("C"), date: "2026-01-07", species: [diver] }
-    submit_many(region.bo, 4, visit)
+    checklist = NewChecklist { site_id: add_site("C"), date: "2026-01-07", species: [diver] }
+    submit_many(region.bo, 4, checklist)
     expect region.search().json_at("sites.0")
       == `{"site_id":3,"name":"C","distance_km":0,"outings":4,"status":"unknown",`
         + `"expected_new_species":null}`
     expect chances(region.search()) == ["B Diver 0.7143"]
 
-    _ = submit(region.bo, visit)
+    _ = submit(region.bo, checklist)
     expect chances(region.search()) == ["C Diver 1"]
   })
 }
@@ -257,8 +268,8 @@ test "all 21 recent days count, over the new year and with or without a February
   ] {
     with_history(region => {
       (site_c, wren, teal) = (add_site("C"), add_species("Wren"), add_species("Teal"))
-      submit_many(region.bo, 5, Visit { site_id: site_c, date: too_early, species: [wren] })
-      submit_many(region.bo, 5, Visit { site_id: site_c, date: first, species: [teal] })
+      submit_many(region.bo, 5, NewChecklist { site_id: site_c, date: too_early, species: [wren] })
+      submit_many(region.bo, 5, NewChecklist { site_id: site_c, date: first, species: [teal] })
       advice = suggestions(region.ann, "radius_km=1&date={searched}&recent_days=21")
       expect advice.int_at("suggestions.0.recent_outings") == 5
       expect news(advice) == ["Teal {first} C 0"]
@@ -275,7 +286,7 @@ fn replies_after_checklists(has_doubtful_birds: Bool) -> List<Text> {
     species: List<Int> = if has_doubtful_birds { [vagrant, rare] } else { [] }
     for date in ["2021-01-05", "2026-01-04", "2026-01-07"] {
       for (site_id, is_complete) in [(site_a, true), (site_b, true), (site_a, false)] {
-        _ = submit(region.bo, Visit { site_id, date, species, is_complete })
+        _ = submit(region.bo, NewChecklist { site_id, date, species, is_complete })
       }
     }
 

@@ -7,8 +7,8 @@ import server/test_db
 import /src/database { Migrations }
 import /src/main
 import ./helpers {
-  Visit, add_member, add_site, add_species, admin, correct, species_body, submit, suggestions,
-  test_keys, with_server,
+  NewChecklist, add_member, add_site, add_species, admin, correct, species_body, submit,
+  suggestions, test_keys, with_server,
 }
 
 with scenarios
@@ -89,7 +89,7 @@ test "a species that already has such a name works everywhere else" {
   test_db.run(main.main, Migrations.steps, inserts: [old_row], () => {
     (ann, site_id) = (add_member("ann"), add_site("Wood"))
     for shown in [
-      submit(ann, Visit { site_id, species: [1] }).text_at("sightings.0.name"),
+      submit(ann, NewChecklist { site_id, species: [1] }).text_at("sightings.0.name"),
       correct(ann, 1, site_id, "2027-02-28").text_at("sightings.0.name"),
       ann.get("/life-list").text_at("items.0.name"),
       ann.get("/species?name=%20owl%20").text_at("items.0.name"),

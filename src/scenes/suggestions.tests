@@ -2,7 +2,7 @@ import keys { KeyChecks }
 import tasks
 import server/scenarios { Reply, served_routes, set_peer, wait }
 import ./helpers {
-  Visit, add_member, add_site, add_species, admin, hold_up_records, join, review, submit,
+  NewChecklist, add_member, add_site, add_species, admin, hold_up_records, join, review, submit,
   submit_many, suggestions, test_keys, with_server,
 }
 import ./two_sites { with_history }
@@ -26,13 +26,13 @@ test "suggestions complement one another, and show their counts" {
     (wren, teal, jay) = (add_species("Wren"), add_species("Teal"), add_species("Jay"))
     (marsh, pool) = (add_site("Marsh"), add_site("Pool", 52.1))
     (wood, hill) = (add_site("Wood", 52.2), add_site("Hill", 52.3))
-    submit_many(bo, 4, Visit { site_id: marsh, species: [wren, teal] })
-    submit_many(bo, 1, Visit { site_id: marsh })
-    submit_many(bo, 3, Visit { site_id: pool, species: [teal] })
-    submit_many(bo, 2, Visit { site_id: pool })
-    submit_many(bo, 2, Visit { site_id: wood, species: [jay] })
-    submit_many(bo, 3, Visit { site_id: wood, species: [wren] })
-    submit_many(bo, 4, Visit { site_id: hill, species: [teal, jay] })
+    submit_many(bo, 4, NewChecklist { site_id: marsh, species: [wren, teal] })
+    submit_many(bo, 1, NewChecklist { site_id: marsh })
+    submit_many(bo, 3, NewChecklist { site_id: pool, species: [teal] })
+    submit_many(bo, 2, NewChecklist { site_id: pool })
+    submit_many(bo, 2, NewChecklist { site_id: wood, species: [jay] })
+    submit_many(bo, 3, NewChecklist { site_id: wood, species: [wren] })
+    submit_many(bo, 4, NewChecklist { site_id: hill, species: [teal, jay] })
     expect ann.post("/life-list", `{"species_ids":[1]}`).status() == 204
 
     advice = suggestions(ann)
@@ -64,10 +64,10 @@ test "a tie goes to the nearer site" {
     (ann, bo) = (add_member("ann"), add_member("bo"))
     (wren, teal, jay) = (add_species("Wren"), add_species("Teal"), add_species("Jay"))
     (north, south) = (add_site("North", 52.2), add_site("South", 51.9))
-    submit_many(bo, 1, Visit { site_id: south, species: [wren, teal] })
-    submit_many(bo, 5, Visit { site_id: south })
-    submit_many(bo, 2, Visit { site_id: north, species: [jay] })
-    submit_many(bo, 4, Visit { site_id: north })
+    submit_many(bo, 1, NewChecklist { site_id: south, species: [wren, teal] })
+    submit_many(bo, 5, NewChecklist { site_id: south })
+    submit_many(bo, 2, NewChecklist { site_id: north, species: [jay] })
+    submit_many(bo, 4, NewChecklist { site_id: north })
 
     for (latitude, nearer) in [(52.0, "South"), (52.1, "North")] {
       advice = ann.get("/suggestions?latitude={latitude}&longitude=1&radius_km=50&max_sites=1")
@@ -84,12 +84,12 @@ test "only complete checklists count, and a shared outing counts once" {
     (ann, bo, cy, di) = (add_member("ann"), add_member("bo"), add_member("cy"), add_member("di"))
     (wren, teal, jay) = (add_species("Wren"), add_species("Teal"), add_species("Jay"))
     site_id = add_site("Marsh")
-    partial = Visit { site_id, species: [wren, jay], is_complete: false }
+    partial = NewChecklist { site_id, species: [wren, jay], is_complete: false }
     code = submit(bo, partial).text_at("outing_code")
     expect missing(suggestions(ann)) == "" and suggestions(ann).int_at("sites.0.outings") == 0
 
-    _ = submit(cy, Visit { site_id, species: [wren], outing_code: code })
-    late = submit(di, Visit { site_id, species: [wren, teal] }).int_at("id")
+    _ = submit(cy, NewChecklist { site_id, species: [wren], outing_code: code })
+    late = submit(di, NewChecklist { site_id, species: [wren, teal] }).int_at("id")
     expect missing(suggestions(ann)) == "Wren 2/2, Teal 1/2"
     expect join(di, late, code).status() == 200
     expect missing(suggestions(ann)) == "Wren 1/1, Teal 1/1"
@@ -100,7 +100,11 @@ test "only complete checklists count, and a shared outing counts once" {
 test "an unusual sighting counts only while it stands confirmed" {
   with_server(() => {
     (ann, bo, site_id) = (add_member("ann"), add_member("bo"), add_site("Marsh"))
-    _ = submit(bo, Visit { site_id, species: [add_species("Wren"), add_species("Hoopoe", true)] })
+    _ = submit(bo, NewChecklist {
+      site_id,
+      species: [add_species("Wren"), add_species("Hoopoe", true)],
+    })
+
     expect missing(suggestions(ann)) == "Wren 1/1"
     expect review(admin(), 2, "confirmed").status() == 204
     expect missing(suggestions(ann)) == "Wren 1/1, Hoopoe 1/1"
@@ -113,7 +117,7 @@ test "a season takes in every year, and runs over the new year" {
   with_server(() => {
     (ann, bo, site_id) = (add_member("ann"), add_member("bo"), add_site("Marsh"))
     for date in ["2019-12-16", "2019-12-17", "2026-01-28", "2026-01-29"] {
-      _ = submit(bo, Visit { site_id, date, species: [add_species(date)] })
+      _ = submit(bo, NewChecklist { site_id, date, species: [add_species(date)] })
     }
 
     expect missing(suggestions(ann, "radius_km=1&date=2028-01-07"))
@@ -183,7 +187,11 @@ test "a search takes its six parameters and names any other, though a list ignor
 test "searches that arrive together are all answered" {
   with_server(() => {
     members = List.filled_by(8, i => add_member("member {i}"))
-    submit_many(admin(), 5, Visit { site_id: add_site("Marsh"), species: [add_species("Wren")] })
+    submit_many(admin(), 5, NewChecklist {
+      site_id: add_site("Marsh"),
+      species: [add_species("Wren")],
+    })
+
     answers = tasks.map_index(16, i => missing(suggestions(members[i % 8])))
     expect answers.all(answer => answer == "Wren 5/5")
   })

@@ -2,7 +2,8 @@
 // and Ann has one recent checklist at A, with the only species.
 import server/scenarios { Reply, TestClient }
 import ./helpers {
-  Visit, add_member, add_site, add_species, correct, submit_many, suggestions, with_server,
+  NewChecklist, add_member, add_site, add_species, correct, submit, submit_many, suggestions,
+  with_server,
 }
 
 pub const site_a = 1
@@ -16,16 +17,19 @@ pub fn with_history(is_complete: Bool = true, bird: Str = "Diver", scene: fn(Reg
     (ann, bo, cy) = (add_member("ann"), add_member("bo"), add_member("cy"))
     species = [add_species(bird)]
     _ = (add_site("A", 52.1), add_site("B", 52.2))
-    for site_id in [site_a, site_b] { submit_many(bo, 5, Visit { site_id, date: "2025-01-02" }) }
-    visit = Visit {
+    for site_id in [site_a, site_b] {
+      submit_many(bo, 5, NewChecklist { site_id, date: "2025-01-02" })
+    }
+
+    sent = submit(ann, NewChecklist {
       site_id: site_a,
       species,
       date: "2026-01-05",
       is_complete,
+      count_of_each: 2,
       note_on_each: "off the point",
-    }
+    })
 
-    sent = ann.post("/checklists", visit.body().replace("}]", `,"count":2}]`))
     scene(Region { ann, bo, cy, id: sent.int_at("id"), first_code: sent.text_at("outing_code") })
   })
 }
