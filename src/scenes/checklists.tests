@@ -2,7 +2,8 @@ import keys { KeyChecks }
 import server/scenarios { wait }
 import server/test_db
 import ./helpers {
-  NewChecklist, add_member, add_site, add_species, submit, test_keys, try_submit, with_server,
+  NewChecklist, add_member, add_site, add_species, submit, test_keys, try_submit, with_keys,
+  with_server,
 }
 
 with scenarios
@@ -64,7 +65,7 @@ test "a date is accepted once it has begun somewhere" {
 
 test "a retry doesn't add a second checklist, even if a reply is lost" {
   with_server(() => {
-    ann = add_member("ann").with_header("idempotency-key", "k")
+    ann = with_keys(add_member("ann"), ["k"])
     checklist = NewChecklist { site_id: add_site("Marsh"), species: [add_species("Wren")] }
     _ = simulate(only: [:lost_reply], () => try_submit(ann, checklist))
     _ = submit(ann, checklist)

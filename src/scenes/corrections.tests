@@ -364,8 +364,7 @@ test "a verdict lands exactly if its checklist hasn't moved since it was listed"
 test "a repeat doesn't undo a later correction, even if the first reply was lost" {
   with_server(() => {
     (ann, site_id) = (add_member("ann"), add_site("A"))
-    (keyed, id) =
-      (ann.with_header("idempotency-key", "k"), submit(ann, NewChecklist { site_id }).int_at("id"))
+    (keyed, id) = (with_keys(ann, ["k"]), submit(ann, NewChecklist { site_id }).int_at("id"))
     _ = simulate(only: [:lost_reply], () => correct(keyed, id, site_id, "2026-01-06"))
     expect correct(keyed, id, site_id, "2026-01-06").text_at("date") == "2026-01-06"
 
@@ -380,7 +379,7 @@ test "a repeat doesn't undo a later correction, even if the first reply was lost
 
 test "a key is for one request, and is its member's own" {
   with_history(region => {
-    keyed = region.ann.with_header("idempotency-key", "k")
+    keyed = with_keys(region.ann, ["k"])
     other = submit(region.ann, NewChecklist { site_id: site_a }).int_at("id")
     expect correct(keyed, region.id, site_b, "2026-01-06").status() == 200
     before = stored()
@@ -392,8 +391,7 @@ test "a key is for one request, and is its member's own" {
     }
 
     expect stored() == before
-    expect correct(region.bo.with_header("idempotency-key", "k"), 1, site_b, "2026-01-06").status()
-      == 200
+    expect correct(with_keys(region.bo, ["k"]), 1, site_b, "2026-01-06").status() == 200
   })
 }
 
@@ -431,13 +429,12 @@ test "an odd key means what it does on other routes" {
 }
 
 test "every route that goes by keys refuses an odd one" {
-  odd = with_keys(admin(), if each(true, false) { [""] } else { ["k1", "k2"] })
+  odd: List<Text> = if each(true, false) { [""] } else { ["k1", "k2"] }
   with_server(() => {
     add_sample_rows()
     var lax = List<Text>()
     for (method, pattern) in served_routes().filter(route => route.0 is not ("GET" | "HEAD")) {
-      var request = sample_request(admin(), method, pattern)
-      request.headers = odd.headers
+      request = sample_request(admin(), method, pattern, keys: odd)
       if not request.send().contains("odd_key") { lax.push("{method} {pattern}") }
     }
 

@@ -3,7 +3,9 @@
 import json { Json }
 import server/scenarios { Call, TestClient }
 import server/test_db
-import ./helpers { NewChecklist, add_member, add_site, add_species, species_body, submit }
+import ./helpers {
+  NewChecklist, add_member, add_site, add_species, species_body, submit, with_keys,
+}
 
 // Call this first. Bo is account 2, and his sighting, which is number 1, waits for a reviewer.
 pub fn add_sample_rows() {
@@ -12,8 +14,8 @@ pub fn add_sample_rows() {
 }
 
 // The client has to be an admin. This gives them the records that the request needs, and
-// their checklist is far longer than any of the requests.
-pub fn sample_request(client: TestClient, method: Str, pattern: Str) -> Call {
+// their checklist is far longer than any of the requests. Only the request itself has the `keys`.
+pub fn sample_request(client: TestClient, method: Str, pattern: Str, keys: [Text] = []) -> Call {
   long = NewChecklist { site_id: 1, species: [1], note_on_each: "🐦".repeat(1000) }
   own_checklist = submit(client, long).int_at("id")
   expect client.post("/life-list", `{"species_ids":[1]}`).status() == 204
@@ -29,11 +31,8 @@ pub fn sample_request(client: TestClient, method: Str, pattern: Str) -> Call {
     .replace(":id", "{id}")
     .replace(":species_id", "1")
     .replace("/suggestions", "/suggestions?latitude=52&longitude=1&radius_km=50")
-  client.new_request(
-    method,
-    path,
-    if method == "GET" { "" } else { body_for("{method} {pattern}") },
-  )
+  with_keys(client, keys)
+    .new_request(method, path, if method == "GET" { "" } else { body_for("{method} {pattern}") })
 }
 
 fn body_for(route: Str) -> Text {

@@ -6,7 +6,7 @@ import server/test_db
 import ./every_route { add_sample_rows, sample_request }
 import ./helpers {
   NewChecklist, add_site, add_species, join, submit, add_account, add_member, hold_up_records,
-  test_keys, with_server,
+  test_keys, with_keys, with_server,
 }
 
 with scenarios
@@ -85,7 +85,7 @@ test "joining an outing again and again doesn't store a copy of the checklist ea
     })
 
     for key in ["a", "b", "c", "a"] {
-      joined = join(ann.with_header("idempotency-key", key), 1, sent.text_at("outing_code"))
+      joined = join(with_keys(ann, [key]), 1, sent.text_at("outing_code"))
       expect joined.body == sent.body
     }
 
@@ -98,8 +98,7 @@ test "what's kept for a repeat is in proportion to the request, on every route" 
     add_sample_rows()
     var costly = List<Text>()
     for (method, pattern) in served_routes() {
-      var request = sample_request(add_account("eve", "admin"), method, pattern)
-      request.headers.push(("idempotency-key", "k"))
+      request = sample_request(add_account("eve", "admin"), method, pattern, keys: ["k"])
       before = bytes_kept()
       expect request.send().status() < 300
       if bytes_kept() - before > 500 + 10 * request.body.size { costly.push("{method} {pattern}") }

@@ -22,8 +22,9 @@ fn with_token(name: Str, token: Str) -> TestClient {
   as_user(name).with_header("authorization", "Bearer {token}")
 }
 
-// Sends the header once for each of up to two keys. A test client leaves out a header that's empty
-// or repeated, so this adds a space and varies the name's case, both of which HTTP ignores.
+// Send every idempotency key by this, since `with_header` silently drops one that's empty or
+// repeated. It takes up to two. To get those through, it adds a space and varies the case of the
+// header's name, both of which HTTP ignores.
 pub fn with_keys(client: TestClient, sent: [Text]) -> TestClient {
   var keyed = copy client
   names = ["idempotency-key", "Idempotency-Key"]
