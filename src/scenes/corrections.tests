@@ -8,7 +8,8 @@ import server/test_db
 import ./every_route { add_sample_rows, sample_request }
 import ./helpers {
   NewChecklist, add_member, add_reviewer, add_site, add_species, admin, correct, join, review,
-  species_body, submit, submit_many, suggestions, test_keys, try_submit, with_keys, with_server,
+  sighting_id, species_body, statuses, submit, submit_many, suggestions, test_keys, try_submit,
+  with_keys, with_server,
 }
 import ./two_sites { Region, site_a, site_b, with_history }
 
@@ -171,16 +172,6 @@ test "the site and the date that a checklist has change nothing, but a new site 
 }
 
 // ## Reviews
-
-fn statuses(checklist: Reply) -> Text {
-  List
-    .filled_by(checklist.int_at("sightings.size"), at => checklist.text_at("sightings.{at}.status"))
-    .join(" ")
-}
-
-fn sighting_id(species_id: Int, status: Str = "pending") -> Int {
-  admin().get("/sightings?status={status}&species_id={species_id}").int_at("items.0.id")
-}
 
 // B's area then has this many complete outings in January, apart from Ann's.
 fn Region.watch(self, outings: Int) {

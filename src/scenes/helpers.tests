@@ -107,9 +107,9 @@ pub fn correct(client: TestClient, checklist_id: Int, site_id: Int, date: Str) -
   client.put("/checklists/{checklist_id}/visit", body)
 }
 
-pub fn review(client: TestClient, sighting_id: Int, verdict: Str, was: Str = "pending") -> Reply {
+pub fn review(client: TestClient, id: Int, verdict: Str, was: Str = "pending") -> Reply {
   body = json.object().put("verdict", verdict).put("was", was).finish()
-  client.post("/sightings/{sighting_id}/review", body)
+  client.post("/sightings/{id}/review", body)
 }
 
 // Sends `outings` checklists, each for an outing of its own.
@@ -120,6 +120,23 @@ pub fn submit_many(client: TestClient, outings: Int, checklist: NewChecklist) {
 // Asks from where `add_site` puts a site by default.
 pub fn suggestions(client: TestClient, query: Str = "radius_km=50") -> Reply {
   client.get("/suggestions?latitude=52&longitude=1&{query}")
+}
+
+// Returns the items of a list in a reply. Each is read as a reply is, as in `item.text_at("name")`.
+pub fn list_at(reply: Reply, path: Str) -> List<Reply> {
+  List.filled_by(reply.int_at("{path}.size"), at => {
+    Reply { end: reply.end, body: reply.json_at("{path}.{at}") }
+  })
+}
+
+// Lists the statuses of a checklist's sightings, as "accepted pending".
+pub fn statuses(checklist: Reply) -> Text {
+  list_at(checklist, "sightings").map(sighting => sighting.text_at("status")).join(" ")
+}
+
+// Returns the id of the species' first sighting that has this status.
+pub fn sighting_id(species_id: Int, status: Str = "pending") -> Int {
+  admin().get("/sightings?status={status}&species_id={species_id}").int_at("items.0.id")
 }
 
 // A statement takes none of a test's time, so this stands in for slow ones. For a while, every

@@ -1,15 +1,15 @@
 import keys { KeyChecks }
 import server/scenarios { TestClient }
 import ./helpers {
-  NewChecklist, add_member, add_site, add_species, admin, review, submit, test_keys, with_server,
+  NewChecklist, add_member, add_site, add_species, admin, list_at, review, submit, test_keys,
+  with_server,
 }
 
 with scenarios
 with Keys, KeyChecks = test_keys()
 
 fn names(client: TestClient) -> Text {
-  list = client.get("/life-list")
-  List.filled_by(list.int_at("items.size"), i => list.text_at("items.{i}.name")).join(" ")
+  list_at(client.get("/life-list"), "items").map(entry => entry.text_at("name")).join(" ")
 }
 
 test "the list follows a member's own checklists, complete or not" {

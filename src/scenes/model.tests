@@ -8,7 +8,7 @@ import ./club {
   Action, Bird, careless_story, Call, Club, Day, Number, Person, Place, Sent, found_club,
   quiet_story, story,
 }
-import ./helpers { admin, suggestions, test_keys, with_server }
+import ./helpers { admin, list_at, suggestions, test_keys, with_server }
 
 with scenarios
 with Keys, KeyChecks = test_keys()
@@ -445,7 +445,7 @@ fn Status.word(self) -> Str {
 fn Model.compare(self, club: Club, recent: Search) {
   (ann, anns_list) = (club.client(:ann), @life_list(:ann))
   listed = ann.get("/life-list")
-  expect List.filled_by(listed.int_at("items.size"), i => listed.int_at("items.{i}.species_id"))
+  expect list_at(listed, "items").map(entry => entry.int_at("species_id"))
     == anns_list.map(bird => bird.id())
 
   for search in [Search {}, recent] {
@@ -484,10 +484,8 @@ fn Model.compare_checklists(self, club: Club) {
     shown = club.show(kept.number, kept.sent.by)
     expect (shown.int_at("site_id"), shown.text_at("date"))
       == (kept.sent.place.id(), kept.sent.day.date)
-    expect List.filled_by(
-      shown.int_at("sightings.size"),
-      i => shown.text_at("sightings.{i}.status"),
-    ) == Bird.all.filter_map(bird => kept.statuses.get(bird).map(status => "{status.word()}"))
+    expect list_at(shown, "sightings").map(sighting => sighting.text_at("status"))
+      == Bird.all.filter_map(bird => kept.statuses.get(bird).map(status => "{status.word()}"))
   }
 }
 

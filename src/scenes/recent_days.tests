@@ -2,8 +2,8 @@
 import keys { KeyChecks }
 import server/scenarios { Reply, TestClient }
 import ./helpers {
-  NewChecklist, add_member, add_reviewer, admin, review, add_site, add_species, submit, submit_many,
-  suggestions, test_keys, with_server,
+  NewChecklist, add_member, add_reviewer, add_site, add_species, admin, list_at, review, submit,
+  submit_many, suggestions, test_keys, with_server,
 }
 
 with scenarios
@@ -45,24 +45,17 @@ fn with_history(last_visit_to_a: Str = "2024-01-05", scene: fn(Region)) {
 
 // Lists each suggestion's species, as "B Diver 0.7143".
 fn chances(advice: Reply) -> List<Text> {
-  var lines = List<Text>()
-  for pick in 0..advice.int_at("suggestions.size") {
-    site = advice.text_at("suggestions.{pick}.name")
-    for line in 0..advice.int_at("suggestions.{pick}.species.size") {
-      at = "suggestions.{pick}.species.{line}"
-      lines.push("{site} {advice.text_at("{at}.name")} {advice.json_at("{at}.chance")}")
-    }
-  }
-
-  lines
+  list_at(advice, "suggestions").flat_map(pick => {
+    site = pick.text_at("name")
+    list_at(pick, "species").map(line => "{site} {line.text_at("name")} {line.json_at("chance")}")
+  })
 }
 
 // Lists the news, as "Diver 2026-01-06 B 0". The last number is the misses since.
 fn news(advice: Reply) -> List<Text> {
-  List.filled_by(advice.int_at("news.size"), at => {
-    (name, date) = (advice.text_at("news.{at}.name"), advice.text_at("news.{at}.date"))
-    site = ["A", "B", "C"][advice.int_at("news.{at}.site_id") - 1]
-    "{name} {date} {site} {advice.int_at("news.{at}.misses_since")}"
+  list_at(advice, "news").map(item => {
+    site = ["A", "B", "C"][item.int_at("site_id") - 1]
+    "{item.text_at("name")} {item.text_at("date")} {site} {item.int_at("misses_since")}"
   })
 }
 
@@ -292,7 +285,7 @@ fn replies_after_checklists(has_doubtful_birds: Bool) -> List<Text> {
 
     // The history has the first six.
     vagrants = rae.get("/sightings?status=accepted&species_id={vagrant}")
-    ids = List.filled_by(vagrants.int_at("items.size"), at => vagrants.int_at("items.{at}.id"))
+    ids = list_at(vagrants, "items").map(sighting => sighting.int_at("id"))
     expect ids.size == if has_doubtful_birds { 15 } else { 6 }
     for id in ids.sorted()[6..] {
       expect review(rae, id, "rejected", was: "accepted").status() == 204
@@ -314,14 +307,9 @@ test "nothing in the reply depends on others' pending or rejected sightings" {
 // Returns the chance of a species at A, which is the only site in this radius.
 fn Region.chance_at_a(self, species_id: Int) -> F64 {
   advice = suggestions(@ann, "radius_km=15&date=2026-01-07&recent_days=21")
-  if advice.int_at("suggestions.size") == 0 { return 0.0 }
-  for line in 0..advice.int_at("suggestions.0.species.size") {
-    at = "suggestions.0.species.{line}"
-    if advice.int_at("{at}.species_id") != species_id { continue }
-    return advice.json_at("{at}.chance").to_float() else panic("a chance is a number")
-  }
-
-  0.0
+  lines = list_at(advice, "suggestions").flat_map(pick => list_at(pick, "species"))
+  line = lines.first_where(each => each.int_at("species_id") == species_id) else return 0.0
+  line.json_at("chance").to_float() else panic("a chance is a number")
 }
 
 // The vagrant is a one-off already, or becomes one when A has a third run.

@@ -2,8 +2,8 @@ import keys { KeyChecks }
 import tasks
 import server/scenarios { Reply, served_routes, set_peer, wait }
 import ./helpers {
-  NewChecklist, add_member, add_site, add_species, admin, hold_up_records, join, review, submit,
-  submit_many, suggestions, test_keys, with_server,
+  NewChecklist, add_member, add_site, add_species, admin, hold_up_records, join, list_at, review,
+  submit, submit_many, suggestions, test_keys, with_server,
 }
 import ./two_sites { with_history }
 
@@ -12,11 +12,8 @@ with Keys, KeyChecks = test_keys()
 
 // Lists the missing species as "Wren 2/5".
 fn missing(advice: Reply) -> Text {
-  List
-    .filled_by(advice.int_at("missing_species.size"), i => {
-      at = "missing_species.{i}"
-      "{advice.text_at("{at}.name")} {advice.int_at("{at}.reports")}/{advice.int_at("{at}.outings")}"
-    })
+  list_at(advice, "missing_species")
+    .map(line => "{line.text_at("name")} {line.int_at("reports")}/{line.int_at("outings")}")
     .join(", ")
 }
 
