@@ -11,18 +11,10 @@ import ./helpers {
   sighting_id, species_body, statuses, submit, submit_many, suggestions, test_keys, try_submit,
   with_keys, with_server,
 }
-import ./two_sites { Region, site_a, site_b, with_history }
+import ./two_sites { Region, anns_bird, anns_checklist, site_a, site_b, with_anns_checklist }
 
 with scenarios
 with Keys, KeyChecks = test_keys()
-
-const diver = 1
-
-// Returns the outings at A and at B.
-fn Region.outings(self) -> (Int, Int) {
-  advice = @search()
-  (advice.int_at("sites.0.outings"), advice.int_at("sites.1.outings"))
-}
 
 // All that's stored of anyone's checklists.
 fn stored() -> List<List<Text?>> {
@@ -35,8 +27,8 @@ fn stored() -> List<List<Text?>> {
 const news_at_b: Str = `[{"species_id":1,"name":"Diver","is_protected":false,"date":"2026-01-06","site_id":2,"misses_since":0}]`
 
 test "case 1: a corrected checklist belongs to its new site and date alone" {
-  with_history(region => {
-    at_first = region.search()
+  with_anns_checklist(region => {
+    (at_first, first_code) = (region.search(), region.outing_code())
     expect at_first.int_at("suggestions.size") == 1 and region.outings() == (6, 5)
     expect at_first.text_at("suggestions.0.name") == "A"
     expect at_first.json_at("suggestions.0.species.0.chance") == "0.5"
@@ -44,7 +36,7 @@ test "case 1: a corrected checklist belongs to its new site and date alone" {
     reply = region.correct(site_b, "2026-01-06")
     code = reply.text_at("outing_code")
     summary = `{"id":11,"site_id":2,"date":"2026-01-06","is_complete":true,"outing_code":"` + code
-    expect reply.status() == 200 and code != region.first_code
+    expect reply.status() == 200 and code != first_code
     expect reply.body
       == summary
         + `","sightings":[{"species_id":1,"name":"Diver","count":2,"note":"off the point",`
@@ -66,9 +58,9 @@ test "case 1: a corrected checklist belongs to its new site and date alone" {
 }
 
 test "case 2: the old code stops working, and the new one can be shared" {
-  with_history(region => {
+  with_anns_checklist(region => {
+    as_it_was = region.along_with_ann()
     code = region.correct(site_b, "2026-01-06").text_at("outing_code")
-    as_it_was = NewChecklist { site_id: site_a, date: "2026-01-05", outing_code: region.first_code }
     expect try_submit(region.bo, as_it_was).status() == 400
     _ = submit(region.bo, NewChecklist { site_id: site_b, date: "2026-01-06", outing_code: code })
     expect region.outings() == (5, 6)
@@ -76,7 +68,7 @@ test "case 2: the old code stops working, and the new one can be shared" {
 }
 
 test "case 3: a new date may be in another year, or another season" {
-  with_history(region => {
+  with_anns_checklist(region => {
     listed = region.ann.get("/life-list")
     expect listed.text_at("items.0.name") == "Diver"
 
@@ -94,24 +86,24 @@ test "case 3: a new date may be in another year, or another season" {
 }
 
 test "case 4: a corrected checklist can join its companion's outing" {
-  with_history(region => {
+  with_anns_checklist(region => {
     code =
       submit(region.bo, NewChecklist { site_id: site_a, date: "2026-01-04" }).text_at("outing_code")
-    expect join(region.ann, region.id, code).status() == 409
+    expect join(region.ann, anns_checklist, code).status() == 409
     expect region.correct(site_a, "2026-01-04").status() == 200 and region.outings() == (7, 5)
-    expect join(region.ann, region.id, code).status() == 200 and region.outings() == (6, 5)
+    expect join(region.ann, anns_checklist, code).status() == 200 and region.outings() == (6, 5)
   })
 }
 
 test "case 5: a shared checklist can't be corrected, except to what it is" {
-  with_history(region => {
-    along = NewChecklist { site_id: site_a, date: "2026-01-05", outing_code: region.first_code }
+  with_anns_checklist(region => {
+    along = region.along_with_ann()
     bos = submit(region.bo, NewChecklist { ..along, is_complete: each(true, false) }).int_at("id")
-    before = stored()
-    for (member, id) in [(region.ann, region.id), (region.bo, bos)] {
+    (before, first_code) = (stored(), region.outing_code())
+    for (member, id) in [(region.ann, anns_checklist), (region.bo, bos)] {
       refusal = correct(member, id, site_b, "2026-01-06")
       expect refusal.status() == 409 and refusal.contains("shared_outing")
-      expect correct(member, id, site_a, "2026-01-05").text_at("outing_code") == region.first_code
+      expect correct(member, id, site_a, "2026-01-05").text_at("outing_code") == first_code
       expect stored() == before
     }
 
@@ -122,7 +114,7 @@ test "case 5: a shared checklist can't be corrected, except to what it is" {
 }
 
 test "case 6: an incomplete checklist stays incomplete, and its news moves" {
-  with_history(false, region => {
+  with_anns_checklist(false, region => {
     expect region.correct(site_b, "2026-01-06").json_at("is_complete") == "false"
     expect region.outings() == (5, 5) and region.search().json_at("suggestions") == "[]"
     expect region.search().json_at("news") == news_at_b
@@ -130,7 +122,7 @@ test "case 6: an incomplete checklist stays incomplete, and its news moves" {
 }
 
 test "case 7: a correction that's refused changes nothing" {
-  with_history(region => {
+  with_anns_checklist(region => {
     (before, checklist, advice) = (stored(), region.checklist().body, region.search().body)
     for (site_id, date) in [
       (99, "2026-01-06"),
@@ -145,13 +137,13 @@ test "case 7: a correction that's refused changes nothing" {
     }
 
     for body in [`{"site_id":2}`, `{"date":"2026-01-06"}`] {
-      expect region.ann.put("/checklists/{region.id}/visit", body).status() == 400
+      expect region.ann.put("/checklists/{anns_checklist}/visit", body).status() == 400
     }
 
     for other in [region.bo, add_reviewer("rae"), admin()] {
-      expect correct(other, region.id, site_b, "2026-01-06").status() == 404
-      expect correct(other, region.id, site_a, "2026-01-05").status() == 404
-      expect correct(other, region.id, site_a, "2026-02-30").status() == 400
+      expect correct(other, anns_checklist, site_b, "2026-01-06").status() == 404
+      expect correct(other, anns_checklist, site_a, "2026-01-05").status() == 404
+      expect correct(other, anns_checklist, site_a, "2026-02-30").status() == 400
     }
 
     expect correct(region.ann, 99, site_b, "2026-01-06").status() == 404
@@ -161,12 +153,12 @@ test "case 7: a correction that's refused changes nothing" {
 }
 
 test "the site and the date that a checklist has change nothing, but a new site alone does" {
-  with_history(region => {
-    before = stored()
+  with_anns_checklist(region => {
+    (before, first_code) = (stored(), region.outing_code())
     same = region.correct(site_a, "2026-01-05")
     expect same.status() == 200 and same.body == region.checklist().body and stored() == before
 
-    expect region.correct(site_b, "2026-01-05").text_at("outing_code") != region.first_code
+    expect region.correct(site_b, "2026-01-05").text_at("outing_code") != first_code
     expect region.outings() == (5, 6)
   })
 }
@@ -179,7 +171,7 @@ fn Region.watch(self, outings: Int) {
 }
 
 test "a bird that's new to a well-watched area waits for a reviewer, and can't vouch for itself" {
-  with_history(region => {
+  with_anns_checklist(region => {
     region.watch(19)
     expect statuses(region.correct(site_b, "2026-01-06")) == "accepted"
 
@@ -190,20 +182,20 @@ test "a bird that's new to a well-watched area waits for a reviewer, and can't v
     expect advice.json_at("missing_species") == "[]" and advice.json_at("news") == "[]"
     expect region.outings() == (6, 15)
 
-    expect review(admin(), sighting_id(diver), "confirmed").status() == 204
+    expect review(admin(), sighting_id(anns_bird), "confirmed").status() == 204
     expect region.search().int_at("missing_species.0.reports") == 1
   })
 }
 
 test "a bird can't be brought in from a place or a season where nothing is unusual" {
-  with_history(region => {
+  with_anns_checklist(region => {
     region.watch(20)
     (teal, remote) = (add_species("Teal"), add_site("Remote", 58.0))
     for (site_id, date) in [(remote, "2026-01-06"), (site_b, "2026-07-01")] {
       sent = submit(region.bo, NewChecklist {
         site_id,
         date,
-        species: [diver, teal],
+        species: [anns_bird, teal],
         is_complete: each(true, false),
       })
 
@@ -218,7 +210,7 @@ test "a bird can't be brought in from a place or a season where nothing is unusu
 }
 
 test "a correction reopens a confirmed rarity, and neither lifts a rejection nor ends a wait" {
-  with_history(region => {
+  with_anns_checklist(region => {
     region.watch(20)
     (hoopoe, owl) = (add_species("Hoopoe", is_rare: true), add_species("Owl", is_protected: true))
     (roller, teal, jay) =
@@ -247,16 +239,16 @@ test "a correction reopens a confirmed rarity, and neither lifts a rejection nor
 }
 
 test "a correction goes by how its species are marked now" {
-  with_history(region => {
+  with_anns_checklist(region => {
     is_rare = each(true, false)
     marked = species_body("Diver", is_rare, is_protected: not is_rare)
-    expect admin().put("/species/{diver}", marked).status() == 200
+    expect admin().put("/species/{anns_bird}", marked).status() == 200
     expect statuses(region.correct(site_b, "2026-01-06")) == "pending"
   })
 }
 
 test "a reviewer who only saw a sighting at its old site can't make it count at the new one" {
-  with_history(region => {
+  with_anns_checklist(region => {
     (rae, hoopoe) = (add_reviewer("rae"), add_species("Hoopoe", is_rare: true))
     checklist = NewChecklist { site_id: site_a, date: "2026-01-05", species: [hoopoe] }
     id = submit(region.bo, checklist).int_at("id")
@@ -273,8 +265,8 @@ test "a reviewer who only saw a sighting at its old site can't make it count at 
 }
 
 test "a rejection that was meant for the old site doesn't take an accepted bird off my list" {
-  with_history(region => {
-    (rae, seen) = (add_reviewer("rae"), sighting_id(diver, "accepted"))
+  with_anns_checklist(region => {
+    (rae, seen) = (add_reviewer("rae"), sighting_id(anns_bird, "accepted"))
     expect region.correct(site_b, "2026-01-06").status() == 200
     for verdict in ["rejected", "confirmed"] {
       expect review(rae, seen, verdict, "accepted").status() == 404
@@ -283,19 +275,19 @@ test "a rejection that was meant for the old site doesn't take an accepted bird 
     expect statuses(region.checklist()) == "accepted"
     expect region.ann.get("/life-list").text_at("items.0.name") == "Diver"
     expect region.search().json_at("news") == news_at_b
-    expect review(rae, sighting_id(diver, "accepted"), "rejected", "accepted").status() == 204
+    expect review(rae, sighting_id(anns_bird, "accepted"), "rejected", "accepted").status() == 204
   })
 }
 
 test "a verdict on a confirmed bird misses after a new date, but not after the same one" {
-  with_history(region => {
+  with_anns_checklist(region => {
     rae = add_reviewer("rae")
-    expect review(rae, sighting_id(diver, "accepted"), "confirmed", "accepted").status() == 204
-    seen = sighting_id(diver, "confirmed")
+    expect review(rae, sighting_id(anns_bird, "accepted"), "confirmed", "accepted").status() == 204
+    seen = sighting_id(anns_bird, "confirmed")
     expect statuses(region.correct(site_a, "2026-01-04")) == "confirmed"
     expect review(rae, seen, "rejected", "confirmed").status() == 404
 
-    seen_again = sighting_id(diver, "confirmed")
+    seen_again = sighting_id(anns_bird, "confirmed")
     expect region.correct(site_a, "2026-01-04").status() == 200
     expect region.correct(99, "2026-01-04").status() == 400
     expect review(rae, seen_again, "rejected", "confirmed").status() == 204
@@ -314,7 +306,7 @@ test "a verdict lands exactly if its checklist hasn't moved since it was listed"
   // Each says whether the checklist has a companion then. The second may take it back where it was.
   attempts = [(each(Target.all), each(false, true)), (each(Target.all), false)]
   verdict = each("confirmed", "rejected")
-  with_history(region => {
+  with_anns_checklist(region => {
     all_statuses = ["accepted", "pending", "confirmed", "rejected"]
     species = all_statuses.map(status => add_species(status, is_rare: status == "pending"))
     var at = Target.as_sent, has_moved = false
@@ -369,13 +361,13 @@ test "a repeat doesn't undo a later correction, even if the first reply was lost
 }
 
 test "a key is for one request, and is its member's own" {
-  with_history(region => {
+  with_anns_checklist(region => {
     keyed = with_keys(region.ann, ["k"])
     other = submit(region.ann, NewChecklist { site_id: site_a }).int_at("id")
-    expect correct(keyed, region.id, site_b, "2026-01-06").status() == 200
+    expect correct(keyed, anns_checklist, site_b, "2026-01-06").status() == 200
     before = stored()
     for refusal in [
-      correct(keyed, region.id, site_b, "2026-01-07"),
+      correct(keyed, anns_checklist, site_b, "2026-01-07"),
       correct(keyed, other, site_b, "2026-01-06"),
     ] {
       expect refusal.status() == 409 and refusal.contains("key_reused")
@@ -387,32 +379,32 @@ test "a key is for one request, and is its member's own" {
 }
 
 test "a correction with an empty key, or two keys, is refused and changes nothing" {
-  with_history(region => {
+  with_anns_checklist(region => {
     before = stored()
     odd = with_keys(region.ann, if each(true, false) { [""] } else { ["k1", "k2"] })
     for date in ["2026-01-02", "2026-01-03"] {
-      refusal = correct(odd, region.id, site_a, date)
+      refusal = correct(odd, anns_checklist, site_a, date)
       expect refusal.status() == 400 and refusal.text_at("code") == "odd_key"
     }
 
     expect stored() == before
     keyed = with_keys(region.ann, ["k1"])
     for _ in 0..2 {
-      expect correct(keyed, region.id, site_a, "2026-01-02").status() == 200
+      expect correct(keyed, anns_checklist, site_a, "2026-01-02").status() == 200
       expect region.checklist().text_at("date") == "2026-01-02"
     }
 
-    expect correct(keyed, region.id, site_a, "2026-01-03").status() == 409
+    expect correct(keyed, anns_checklist, site_a, "2026-01-03").status() == 409
   })
 }
 
 test "an odd key means what it does on other routes" {
-  with_history(region => {
+  with_anns_checklist(region => {
     key = each("", `""`, `"k"`, "a b", "a,b", "é", "k".repeat(20_000))
     keyed = with_keys(region.ann, List.filled(each(1, 2), key))
     for date in ["2026-01-03", "2026-01-04"] {
       sent = try_submit(keyed, NewChecklist { site_id: site_b, date })
-      corrected = correct(keyed, region.id, site_b, date)
+      corrected = correct(keyed, anns_checklist, site_b, date)
       expect corrected.status() == if sent.status() == 201 { 200 } else { sent.status() }
       if sent.status() == 400 { expect corrected.body == sent.body }
     }
@@ -435,12 +427,12 @@ test "every route that goes by keys refuses an odd one" {
 }
 
 test "a correction that gets 200 is made, unless it repeats one under its key" {
-  with_history(region => {
+  with_anns_checklist(region => {
     var rng = random.new(u64(each(0..3))), at = Target.as_sent, used = Set<(Text, Target)>()
     for turn in 0..60 {
       choices: List<List<Text>> = [[], [""], ["k{turn / 10}"], ["k{turn / 20}"]]
       (sent, target) = (choices[rng.below(choices.size)], Target.all[rng.below(Target.all.size)])
-      reply = correct(with_keys(region.ann, sent), region.id, target.site_id, target.date)
+      reply = correct(with_keys(region.ann, sent), anns_checklist, target.site_id, target.date)
       if reply.status() == 200 and not sent.any(key => used.has((key, target))) {
         at = target
         if sent is [key] and key != "" { used.add((key, target)) }
@@ -453,7 +445,7 @@ test "a correction that gets 200 is made, unless it repeats one under its key" {
 }
 
 test "a verdict that races a correction doesn't count at the new site" {
-  with_history(region => {
+  with_anns_checklist(region => {
     (rae, hoopoe) = (add_reviewer("rae"), add_species("Hoopoe", is_rare: true))
     id = submit(region.bo, NewChecklist { site_id: site_a, species: [hoopoe] }).int_at("id")
     seen = sighting_id(hoopoe)
@@ -474,7 +466,7 @@ test "a rejection that races a correction either comes first or misses" {
   with_server(() => {
     (ann, site_id) = (add_member("ann"), add_site("A"))
     id = submit(ann, NewChecklist { site_id, species: [add_species("Diver")] }).int_at("id")
-    seen = sighting_id(diver, "accepted")
+    seen = sighting_id(anns_bird, "accepted")
     replies = simulate(only: [], () => tasks.map_index(2, i => {
       if i == 0 {
         review(admin(), seen, "rejected", "accepted")
@@ -490,8 +482,8 @@ test "a rejection that races a correction either comes first or misses" {
 }
 
 test "a companion who arrives during a correction is neither moved nor left behind" {
-  with_history(region => {
-    along = NewChecklist { site_id: site_a, date: "2026-01-05", outing_code: region.first_code }
+  with_anns_checklist(region => {
+    along = region.along_with_ann()
     answers = simulate(only: [], () => tasks.map_index(2, i => {
       if i == 0 {
         region.correct(site_b, "2026-01-06").status()
@@ -506,7 +498,7 @@ test "a companion who arrives during a correction is neither moved nor left behi
 }
 
 test "an outing counts once while two corrections of it race a search" {
-  with_history(region => {
+  with_anns_checklist(region => {
     replies = simulate(only: [], () => tasks.map_index(3, i => match i {
       0 => region.correct(site_b, "2026-01-06")
       1 => region.correct(site_a, "2026-01-04")

@@ -4,7 +4,7 @@ import tasks
 import server/scenarios { Reply, served_routes }
 import ./every_route { add_sample_rows, sample_request }
 import ./helpers { add_species, admin, species_body, test_keys, with_keys, with_server }
-import ./two_sites { with_history }
+import ./two_sites { with_anns_checklist }
 
 with scenarios
 with Keys, KeyChecks = test_keys()
@@ -22,7 +22,7 @@ fn is_empty(advice: Reply) -> Bool {
 }
 
 test "a new name that's sent with out-of-date marks doesn't lift a protection" {
-  with_history(bird: "Harrier", region => {
+  with_anns_checklist(bird: "Harrier", region => {
     protected = change(species_body("Harrier", is_protected: true))
     expect protected.json_at("is_protected") == "true"
 
@@ -38,7 +38,7 @@ test "a new name that's sent with out-of-date marks doesn't lift a protection" {
 }
 
 test "a protection is lifted on request, and that field makes no other difference" {
-  with_history(bird: "Harrier", region => {
+  with_anns_checklist(bird: "Harrier", region => {
     at_first = region.search()
     expect at_first.text_at("news.0.name") == "Harrier"
     expect change(species_body("Harrier", is_protected: true)).status() == 200

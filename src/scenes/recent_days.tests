@@ -1,66 +1,21 @@
 // Searches with `recent_days`. The numbered cases are those of the ticket that asked for it.
 import keys { KeyChecks }
-import server/scenarios { Reply, TestClient }
+import server/scenarios
 import ./helpers {
-  NewChecklist, add_member, add_reviewer, add_site, add_species, admin, list_at, review, submit,
-  submit_many, suggestions, test_keys, with_server,
+  NewChecklist, add_reviewer, add_site, add_species, admin, list_at, review, submit, submit_many,
+  suggestions, test_keys,
 }
+import ./two_sites { Region, chances, news, site_a, site_b, with_old_vagrant }
 
 with scenarios
 with Keys, KeyChecks = test_keys()
 
+// The species of `with_old_vagrant`.
 const vagrant = 1
 const diver = 2
-const site_a = 1
-const site_b = 2
-
-// Bo sends the checklists, and Ann's list is empty.
-data Region { ann: TestClient, bo: TestClient }
-
-fn Region.outing(self, site_id: Int, date: Str, species: [Int] = []) {
-  _ = submit(@bo, NewChecklist { site_id, date, species })
-}
-
-fn Region.search(self, recent_days: Int = 7, date: Str = "2026-01-07") -> Reply {
-  suggestions(@ann, "radius_km=50&date={date}&recent_days={recent_days}")
-}
-
-// A had a vagrant in 2019, and B has had a diver for the past two days.
-fn with_history(last_visit_to_a: Str = "2024-01-05", scene: fn(Region)) {
-  with_server(() => {
-    region = Region { ann: add_member("ann"), bo: add_member("bo") }
-    _ = (add_species("Vagrant"), add_species("Diver"), add_site("A", 52.1), add_site("B", 52.2))
-    submit_many(region.bo, 6, NewChecklist {
-      site_id: site_a,
-      date: "2019-01-05",
-      species: [vagrant],
-    })
-
-    for date in ["2023-01-05", last_visit_to_a] { region.outing(site_a, date) }
-    for year in 2020..=2023 { region.outing(site_b, "{year}-01-05") }
-    for date in ["2026-01-05", "2026-01-06"] { region.outing(site_b, date, [diver]) }
-    scene(region)
-  })
-}
-
-// Lists each suggestion's species, as "B Diver 0.7143".
-fn chances(advice: Reply) -> List<Text> {
-  list_at(advice, "suggestions").flat_map(pick => {
-    site = pick.text_at("name")
-    list_at(pick, "species").map(line => "{site} {line.text_at("name")} {line.json_at("chance")}")
-  })
-}
-
-// Lists the news, as "Diver 2026-01-06 B 0". The last number is the misses since.
-fn news(advice: Reply) -> List<Text> {
-  list_at(advice, "news").map(item => {
-    site = ["A", "B", "C"][item.int_at("site_id") - 1]
-    "{item.text_at("name")} {item.text_at("date")} {site} {item.int_at("misses_since")}"
-  })
-}
 
 test "case 1: this week's bird beats an old one-off, and the counts stay as they were" {
-  with_history(region => {
+  with_old_vagrant(region => {
     advice = region.search()
     expect advice.int_at("suggestions.size") == 1
     expect advice.json_at("suggestions.0")
@@ -77,7 +32,7 @@ test "case 1: this week's bird beats an old one-off, and the counts stay as they
       == `[{"species_id":2,"name":"Diver","is_protected":false,"date":"2026-01-06","site_id":2,`
         + `"misses_since":0}]`
 
-    plain = suggestions(region.ann, "radius_km=50&date=2026-01-07")
+    plain = suggestions(region.cy, "radius_km=50&date=2026-01-07")
     expect advice.json_at("missing_species") == plain.json_at("missing_species")
     expect advice.json_at("missing_species.0")
       == `{"species_id":1,"name":"Vagrant","is_protected":false,"reports":6,"outings":14,"rate":0.4286}`
@@ -93,7 +48,7 @@ test "case 1: this week's bird beats an old one-off, and the counts stay as they
 }
 
 test "case 2: the recent days end on the search's date" {
-  with_history(region => {
+  with_old_vagrant(region => {
     expect chances(region.search(2)) == ["B Diver 0.6"]
     expect chances(region.search(1)) == ["B Diver 0.3333"]
     expect region.search(1).json_at("news") == "[]"
@@ -106,7 +61,7 @@ test "case 2: the recent days end on the search's date" {
 }
 
 test "case 3: a one-off takes outings in two other runs, and a run may span the new year" {
-  with_history("2022-12-20", region => {
+  with_old_vagrant("2022-12-20", region => {
     advice = region.search()
     expect chances(advice) == ["A Vagrant 0.75", "B Diver 0.7143"]
     expect advice.text_at("suggestions.0.species.0.last_reported") == "2019-01-05"
@@ -114,19 +69,19 @@ test "case 3: a one-off takes outings in two other runs, and a run may span the 
 }
 
 test "case 4: a one-off's reports are all in one run" {
-  with_history(region => {
+  with_old_vagrant(region => {
     region.outing(site_a, "2018-12-28", [vagrant])
     expect chances(region.search()) == ["B Diver 0.7143"]
   })
 
-  with_history(region => {
+  with_old_vagrant(region => {
     region.outing(site_a, "2017-12-28", [vagrant])
     expect chances(region.search()) == ["A Vagrant 0.7778", "B Diver 0.7143"]
   })
 }
 
 test "case 5: an incomplete checklist is news, and changes no chance or one-off" {
-  with_history(region => {
+  with_old_vagrant(region => {
     partial = NewChecklist {
       site_id: site_a,
       date: "2026-01-03",
@@ -150,7 +105,7 @@ test "case 5: an incomplete checklist is news, and changes no chance or one-off"
 }
 
 test "case 6: news may be of an unknown site, and names the nearest on the latest day" {
-  with_history(region => {
+  with_old_vagrant(region => {
     submit_many(region.bo, 2, NewChecklist {
       site_id: add_site("C"),
       date: "2026-01-06",
@@ -164,13 +119,13 @@ test "case 6: news may be of an unknown site, and names the nearest on the lates
 
     region.outing(site_b, "2026-01-07", [diver])
     expect news(region.search()) == ["Diver 2026-01-07 B 0"]
-    expect news(suggestions(region.ann, "radius_km=20&date=2026-01-07&recent_days=7"))
+    expect news(suggestions(region.cy, "radius_km=20&date=2026-01-07&recent_days=7"))
       == ["Diver 2026-01-06 C 0"]
   })
 }
 
 test "case 7: a pending bird is news to nobody, and a protected one only to reviewers" {
-  with_history(region => {
+  with_old_vagrant(region => {
     (rare, owl) = (add_species("Hoopoe", is_rare: true), add_species("Owl", is_protected: true))
     region.outing(site_b, "2026-01-07", [rare, owl])
     rae = add_reviewer("rae")
@@ -189,7 +144,7 @@ test "case 7: a pending bird is news to nobody, and a protected one only to revi
 }
 
 test "case 8: a later pick adds its chance of what the earlier one may miss" {
-  with_history(region => {
+  with_old_vagrant(region => {
     site_d = add_site("D", 52.3)
     for year in 2020..=2024 {
       region.outing(site_d, "{year}-01-05", if year is 2022 | 2024 { [diver] } else { [] })
@@ -200,14 +155,14 @@ test "case 8: a later pick adds its chance of what the earlier one may miss" {
     expect advice.json_at("suggestions.1.species.0.added_chance") == "0.1143"
     expect advice.json_at("expected_new_species") == "0.8286"
 
-    expect region.ann.post("/life-list", `{"species_ids":[2]}`).status() == 204
+    expect region.cy.post("/life-list", `{"species_ids":[2]}`).status() == 204
     expect region.search().json_at("suggestions") == "[]"
     expect region.search().json_at("news") == "[]"
   })
 }
 
 test "a one-off's run has ended, and the site's other runs may come after the search" {
-  with_history(region => {
+  with_old_vagrant(region => {
     for date in ["2018-01-07", "2018-12-20", "2019-01-26"] {
       expect chances(region.search(1, date))[0] == "A Vagrant 0.75"
     }
@@ -217,7 +172,7 @@ test "a one-off's run has ended, and the site's other runs may come after the se
 }
 
 test "a one-off is left out at its own site alone, where other birds still count" {
-  with_history(region => {
+  with_old_vagrant(region => {
     for year in [2023, 2024] {
       region.outing(site_a, "{year}-01-06", [diver])
       region.outing(site_b, "{year}-01-06", [vagrant])
@@ -228,9 +183,9 @@ test "a one-off is left out at its own site alone, where other birds still count
 }
 
 test "recent_days is a whole number from 1 to 21, on any date" {
-  with_history(region => {
+  with_old_vagrant(region => {
     for days in ["0", "22", "1.5", "-1", "", "week", "7&recent_days=0"] {
-      expect suggestions(region.ann, "radius_km=50&recent_days={days}").status() == 400
+      expect suggestions(region.cy, "radius_km=50&recent_days={days}").status() == 400
     }
 
     for date in ["0000-01-01", "0001-01-05", "9999-12-31", ""] {
@@ -240,7 +195,7 @@ test "recent_days is a whole number from 1 to 21, on any date" {
 }
 
 test "a site with four outings is unknown, however recent they are" {
-  with_history(region => {
+  with_old_vagrant(region => {
     checklist = NewChecklist { site_id: add_site("C"), date: "2026-01-07", species: [diver] }
     submit_many(region.bo, 4, checklist)
     expect region.search().json_at("sites.0")
@@ -259,11 +214,11 @@ test "all 21 recent days count, over the new year and with or without a February
     ("2025-02-16", "2025-02-17", "2025-03-09"),
     ("2024-02-17", "2024-02-18", "2024-03-09"),
   ] {
-    with_history(region => {
+    with_old_vagrant(region => {
       (site_c, wren, teal) = (add_site("C"), add_species("Wren"), add_species("Teal"))
       submit_many(region.bo, 5, NewChecklist { site_id: site_c, date: too_early, species: [wren] })
       submit_many(region.bo, 5, NewChecklist { site_id: site_c, date: first, species: [teal] })
-      advice = suggestions(region.ann, "radius_km=1&date={searched}&recent_days=21")
+      advice = suggestions(region.cy, "radius_km=1&date={searched}&recent_days=21")
       expect advice.int_at("suggestions.0.recent_outings") == 5
       expect news(advice) == ["Teal {first} C 0"]
     })
@@ -274,7 +229,7 @@ test "all 21 recent days count, over the new year and with or without a February
 // report a rare bird, which waits, and a vagrant, which is rejected.
 fn replies_after_checklists(has_doubtful_birds: Bool) -> List<Text> {
   var replies = List<Text>()
-  with_history(region => {
+  with_old_vagrant(region => {
     (rae, rare) = (add_reviewer("rae"), add_species("Hoopoe", is_rare: true))
     species: List<Int> = if has_doubtful_birds { [vagrant, rare] } else { [] }
     for date in ["2021-01-05", "2026-01-04", "2026-01-07"] {
@@ -306,7 +261,7 @@ test "nothing in the reply depends on others' pending or rejected sightings" {
 
 // Returns the chance of a species at A, which is the only site in this radius.
 fn Region.chance_at_a(self, species_id: Int) -> F64 {
-  advice = suggestions(@ann, "radius_km=15&date=2026-01-07&recent_days=21")
+  advice = suggestions(@cy, "radius_km=15&date=2026-01-07&recent_days=21")
   lines = list_at(advice, "suggestions").flat_map(pick => list_at(pick, "species"))
   line = lines.first_where(each => each.int_at("species_id") == species_id) else return 0.0
   line.json_at("chance").to_float() else panic("a chance is a number")
@@ -316,7 +271,7 @@ fn Region.chance_at_a(self, species_id: Int) -> F64 {
 test "one more recent outing never works backward" {
   reports: List<List<Int>> = [[], [diver], [], [vagrant], [vagrant, diver], []]
   first = each(0..reports.size)
-  with_history(each("2024-01-05", "2022-12-20"), region => {
+  with_old_vagrant(each("2024-01-05", "2022-12-20"), region => {
     for turn, date in ["2025-12-18", "2026-01-07", "2025-12-31", "2026-01-01"] {
       species = reports[(first + turn) % reports.size]
       before = [vagrant, diver].map(id => (id, region.chance_at_a(id)))

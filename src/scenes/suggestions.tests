@@ -5,7 +5,7 @@ import ./helpers {
   NewChecklist, add_member, add_site, add_species, admin, hold_up_records, join, list_at, review,
   submit, submit_many, suggestions, test_keys, with_server,
 }
-import ./two_sites { with_history }
+import ./two_sites { with_anns_checklist }
 
 with scenarios
 with Keys, KeyChecks = test_keys()
@@ -139,7 +139,7 @@ fn refuses(reply: Reply, parameter: Str) -> Bool {
 }
 
 test "a misspelt search is refused, and told which parameter is wrong" {
-  with_history(bird: "Harrier", region => {
+  with_anns_checklist(bird: "Harrier", region => {
     for (query, wrong) in [
       ("data=2026-01-07&recent_days=7", "data"),
       ("date=2026-01-07&recent_day=7", "recent_day"),
