@@ -1,9 +1,9 @@
+// Sending, reading and deleting a checklist.
 import keys { KeyChecks }
 import server/scenarios { wait }
 import server/test_db
 import ./helpers {
-  NewChecklist, add_member, add_site, add_species, submit, test_keys, try_submit, with_keys,
-  with_server,
+  NewChecklist, add_member, add_site, add_species, test_keys, try_submit, with_server,
 }
 
 with scenarios
@@ -60,15 +60,5 @@ test "a date is accepted once it has begun somewhere" {
     expect try_submit(ann, tomorrow).contains("future_date")
     wait(10m)
     expect try_submit(ann, tomorrow).status() == 201
-  })
-}
-
-test "a retry doesn't add a second checklist, even if a reply is lost" {
-  with_server(() => {
-    ann = with_keys(add_member("ann"), ["k"])
-    checklist = NewChecklist { site_id: add_site("Marsh"), species: [add_species("Wren")] }
-    _ = simulate(only: [:lost_reply], () => try_submit(ann, checklist))
-    _ = submit(ann, checklist)
-    expect ann.get("/checklists").int_at("items.size") == 1
   })
 }

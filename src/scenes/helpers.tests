@@ -139,6 +139,14 @@ pub fn sighting_id(species_id: Int, status: Str = "pending") -> Int {
   admin().get("/sightings?status={status}&species_id={species_id}").int_at("items.0.id")
 }
 
+// All that's stored of anyone's checklists.
+pub fn stored_checklists() -> List<List<Text?>> {
+  test_db.rows("""
+    select outing::text from outing union all select checklist::text from checklist
+    union all select sighting::text from sighting order by 1
+    """)
+}
+
 // A statement takes none of a test's time, so this stands in for slow ones. For a while, every
 // statement on members' records has to wait.
 pub fn hold_up_records(span: Duration) {

@@ -86,6 +86,17 @@ pub fn Region.along_with_ann(self) -> NewChecklist {
   }
 }
 
+// Where a correction takes a checklist.
+pub table Target | site_id: Int | date: Str {
+  as_sent        | site_a       | "2026-01-05"
+  other_site     | site_b       | "2026-01-05"
+  other_date     | site_a       | "2026-01-04"
+  no_such_site   | 99           | "2026-01-04"
+}
+
+// The news once Ann's checklist has been corrected to B, on January 6.
+pub const news_at_b: Str = `[{"species_id":1,"name":"Diver","is_protected":false,"date":"2026-01-06","site_id":2,"misses_since":0}]`
+
 // ## Reading a search
 
 // Returns the outings at A and at B.
