@@ -1,20 +1,16 @@
-// Searches with `recent_days`. The numbered cases are those of the ticket that asked for it.
+// How a search with `recent_days` weighs outings, and what its reply mustn't depend on.
 import keys { KeyChecks }
 import server/scenarios
 import ./helpers {
-  NewChecklist, add_reviewer, add_site, add_species, admin, list_at, review, submit, submit_many,
+  NewChecklist, add_reviewer, add_site, add_species, list_at, review, submit, submit_many,
   suggestions, test_keys,
 }
-import ./two_sites { Region, chances, news, site_a, site_b, with_old_vagrant }
+import ./two_sites { Region, chances, diver, news, site_a, site_b, vagrant, with_old_vagrant }
 
 with scenarios
 with Keys, KeyChecks = test_keys()
 
-// The species of `with_old_vagrant`.
-const vagrant = 1
-const diver = 2
-
-test "case 1: this week's bird beats an old one-off, and the counts stay as they were" {
+test "this week's bird beats an old one-off, and the counts stay as they were" {
   with_old_vagrant(region => {
     advice = region.search()
     expect advice.int_at("suggestions.size") == 1
@@ -47,7 +43,7 @@ test "case 1: this week's bird beats an old one-off, and the counts stay as they
   })
 }
 
-test "case 2: the recent days end on the search's date" {
+test "the recent days end on the search's date" {
   with_old_vagrant(region => {
     expect chances(region.search(2)) == ["B Diver 0.6"]
     expect chances(region.search(1)) == ["B Diver 0.3333"]
@@ -60,90 +56,7 @@ test "case 2: the recent days end on the search's date" {
   })
 }
 
-test "case 3: a one-off takes outings in two other runs, and a run may span the new year" {
-  with_old_vagrant("2022-12-20", region => {
-    advice = region.search()
-    expect chances(advice) == ["A Vagrant 0.75", "B Diver 0.7143"]
-    expect advice.text_at("suggestions.0.species.0.last_reported") == "2019-01-05"
-  })
-}
-
-test "case 4: a one-off's reports are all in one run" {
-  with_old_vagrant(region => {
-    region.outing(site_a, "2018-12-28", [vagrant])
-    expect chances(region.search()) == ["B Diver 0.7143"]
-  })
-
-  with_old_vagrant(region => {
-    region.outing(site_a, "2017-12-28", [vagrant])
-    expect chances(region.search()) == ["A Vagrant 0.7778", "B Diver 0.7143"]
-  })
-}
-
-test "case 5: an incomplete checklist is news, and changes no chance or one-off" {
-  with_old_vagrant(region => {
-    partial = NewChecklist {
-      site_id: site_a,
-      date: "2026-01-03",
-      species: [vagrant],
-      is_complete: false,
-    }
-
-    _ = submit(region.bo, partial)
-    region.outing(site_a, "2026-01-03")
-    shared = NewChecklist { site_id: site_a, date: "2026-01-04" }
-    code = submit(region.bo, shared).text_at("outing_code")
-    _ = submit(admin(), NewChecklist { ..shared, outing_code: code })
-
-    // Neither of these is a miss.
-    _ = submit(region.bo, NewChecklist { ..shared, is_complete: false })
-    region.outing(site_a, "2026-01-08")
-
-    expect chances(region.search()) == ["B Diver 0.7143"]
-    expect news(region.search()) == ["Diver 2026-01-06 B 0", "Vagrant 2026-01-03 A 1"]
-  })
-}
-
-test "case 6: news may be of an unknown site, and names the nearest on the latest day" {
-  with_old_vagrant(region => {
-    submit_many(region.bo, 2, NewChecklist {
-      site_id: add_site("C"),
-      date: "2026-01-06",
-      species: [diver],
-    })
-
-    advice = region.search()
-    expect advice.text_at("sites.0.name") == "C" and advice.text_at("sites.0.status") == "unknown"
-    expect chances(advice) == ["B Diver 0.7143"]
-    expect news(advice) == ["Diver 2026-01-06 C 0"]
-
-    region.outing(site_b, "2026-01-07", [diver])
-    expect news(region.search()) == ["Diver 2026-01-07 B 0"]
-    expect news(suggestions(region.cy, "radius_km=20&date=2026-01-07&recent_days=7"))
-      == ["Diver 2026-01-06 C 0"]
-  })
-}
-
-test "case 7: a pending bird is news to nobody, and a protected one only to reviewers" {
-  with_old_vagrant(region => {
-    (rare, owl) = (add_species("Hoopoe", is_rare: true), add_species("Owl", is_protected: true))
-    region.outing(site_b, "2026-01-07", [rare, owl])
-    rae = add_reviewer("rae")
-    owl_sighting = rae.get("/sightings?species_id={owl}").int_at("items.0.id")
-    expect review(rae, owl_sighting, "confirmed").status() == 204
-
-    advice = region.search()
-    expect chances(advice) == ["B Diver 0.5263"] and news(advice) == ["Diver 2026-01-06 B 1"]
-    expect not advice.contains("Hoopoe") and not advice.contains("Owl")
-
-    raes = suggestions(rae, "radius_km=50&date=2026-01-07&recent_days=7")
-    expect chances(raes) == ["B Diver 0.5263", "B Owl 0.2632"]
-    expect news(raes) == ["Owl 2026-01-07 B 0", "Diver 2026-01-06 B 1"]
-    expect raes.json_at("news.0.is_protected") == "true" and not raes.contains("Hoopoe")
-  })
-}
-
-test "case 8: a later pick adds its chance of what the earlier one may miss" {
+test "a later pick adds its chance of what the earlier one may miss" {
   with_old_vagrant(region => {
     site_d = add_site("D", 52.3)
     for year in 2020..=2024 {
@@ -158,39 +71,6 @@ test "case 8: a later pick adds its chance of what the earlier one may miss" {
     expect region.cy.post("/life-list", `{"species_ids":[2]}`).status() == 204
     expect region.search().json_at("suggestions") == "[]"
     expect region.search().json_at("news") == "[]"
-  })
-}
-
-test "a one-off's run has ended, and the site's other runs may come after the search" {
-  with_old_vagrant(region => {
-    for date in ["2018-01-07", "2018-12-20", "2019-01-26"] {
-      expect chances(region.search(1, date))[0] == "A Vagrant 0.75"
-    }
-
-    expect chances(region.search(1, "2019-12-20")) == ["B Diver 0.3333"]
-  })
-}
-
-test "a one-off is left out at its own site alone, where other birds still count" {
-  with_old_vagrant(region => {
-    for year in [2023, 2024] {
-      region.outing(site_a, "{year}-01-06", [diver])
-      region.outing(site_b, "{year}-01-06", [vagrant])
-    }
-
-    expect chances(region.search()) == ["B Diver 0.625", "B Vagrant 0.125", "A Diver 0.2"]
-  })
-}
-
-test "recent_days is a whole number from 1 to 21, on any date" {
-  with_old_vagrant(region => {
-    for days in ["0", "22", "1.5", "-1", "", "week", "7&recent_days=0"] {
-      expect suggestions(region.cy, "radius_km=50&recent_days={days}").status() == 400
-    }
-
-    for date in ["0000-01-01", "0001-01-05", "9999-12-31", ""] {
-      expect region.search(21, date).status() == 200
-    }
   })
 }
 

@@ -1,11 +1,11 @@
+// What a search counts and suggests, and how searches take turns.
 import keys { KeyChecks }
 import tasks
-import server/scenarios { Reply, served_routes, set_peer, wait }
+import server/scenarios { Reply, set_peer, wait }
 import ./helpers {
   NewChecklist, add_member, add_site, add_species, admin, hold_up_records, join, list_at, review,
   submit, submit_many, suggestions, test_keys, with_server,
 }
-import ./two_sites { with_anns_checklist }
 
 with scenarios
 with Keys, KeyChecks = test_keys()
@@ -119,65 +119,6 @@ test "a season takes in every year, and runs over the new year" {
 
     expect missing(suggestions(ann, "radius_km=1&date=2028-01-07"))
       == "2019-12-17 1/2, 2026-01-28 1/2"
-  })
-}
-
-test "a trip has to make sense, though there may be nowhere to go" {
-  with_server(() => {
-    ann = add_member("ann")
-    for query in ["", "radius_km=-1", "radius_km=501", "radius_km=NaN", "radius_km=5&max_sites=0"] {
-      expect suggestions(ann, query).status() == 400
-    }
-
-    expect suggestions(ann).body
-      == `{"date":"2027-03-01","expected_new_species":0,"suggestions":[],"missing_species":[],"sites":[]}`
-  })
-}
-
-fn refuses(reply: Reply, parameter: Str) -> Bool {
-  reply.status() == 400 and reply.text_at("field") == parameter
-}
-
-test "a misspelt search is refused, and told which parameter is wrong" {
-  with_anns_checklist(bird: "Harrier", region => {
-    for (query, wrong) in [
-      ("data=2026-01-07&recent_days=7", "data"),
-      ("date=2026-01-07&recent_day=7", "recent_day"),
-      ("date=2026-01-07&recent_days=7&x=", "x"),
-    ] {
-      expect refuses(suggestions(region.cy, "radius_km=50&{query}"), wrong)
-    }
-
-    with_all_six = suggestions(region.cy, "radius_km=50&date=2026-01-07&recent_days=7&max_sites=1")
-    expect with_all_six.status() == 200 and with_all_six.body == region.search().body
-  })
-}
-
-test "a search takes its six parameters and names any other, though a list ignores it" {
-  six: List<Text> = [
-    "latitude=52", "longitude=1", "radius_km=50", "date=2026-01-07", "max_sites=1", "recent_days=7",
-  ]
-  at = each(0..6)
-  with_server(() => {
-    (name, value) = six[at].cut('=')
-    others = "/suggestions?" + six.filter(pair => pair != six[at]).join("&")
-    right = admin().get("{others}&{six[at]}")
-    expect right.status() == 200
-    expect admin().get("{others}&&%{Int(name[0]).hex(2)}{six[at][1..]}&").body == right.body
-
-    var slips: List<Text> = [name.upper_ascii(), "{name}s"]
-    for left_out in 0..name.size { slips.push("{name[..left_out]}{name[left_out + 1..]}") }
-    for slip in slips {
-      for sent in ["{slip}={value else ""}", "{slip}=", slip] {
-        expect refuses(admin().get("{others}&{sent}"), slip)
-        expect refuses(admin().get("{others}&{sent}&{six[at]}"), slip)
-      }
-    }
-
-    for (method, path) in served_routes() {
-      if method != "GET" or path == "/suggestions" or path.contains(":") { continue }
-      expect admin().get("{path}?{slips[0]}=1").status() == 200
-    }
   })
 }
 

@@ -30,10 +30,13 @@ pub fn Region.search(self, recent_days: Int = 7, date: Str = "2026-01-07") -> Re
 
 // ## An old vagrant
 
+pub const vagrant = 1
+pub const diver = 2
+
 // A had a vagrant in 2019, and B has had a diver for the past two days.
 pub fn with_old_vagrant(last_visit_to_a: Str = "2024-01-05", scene: fn(Region)) {
   with_region(region => {
-    (vagrant, diver) = (add_species("Vagrant"), add_species("Diver"))
+    _ = (add_species("Vagrant"), add_species("Diver"))
     for _ in 0..6 { region.outing(site_a, "2019-01-05", [vagrant]) }
     for date in ["2023-01-05", last_visit_to_a] { region.outing(site_a, date) }
     for year in 2020..=2023 { region.outing(site_b, "{year}-01-05") }
