@@ -5,7 +5,7 @@ import server/scenarios
 import server/test_db
 import ./helpers {
   NewChecklist, add_reviewer, admin, correct, join, stored_checklists, submit, test_keys,
-  try_submit,
+  try_submit, with_keys,
 }
 import ./two_sites { anns_checklist, news_at_b, site_a, site_b, with_anns_checklist }
 
@@ -136,6 +136,25 @@ test "a correction that's refused changes nothing" {
     expect correct(region.ann, 99, site_b, "2026-01-06").status() == 404
     expect stored_checklists() == before
     expect region.checklist().body == checklist and region.search().body == advice
+  })
+}
+
+test "a correction is refused for its body, then its key, its member, its date and its companions" {
+  with_anns_checklist(region => {
+    at_first = region.checklist().body
+    _ = submit(region.bo, region.along_with_ann())
+    with_empty_key = with_keys(region.bo, [""])
+    unreadable = correct(with_empty_key, anns_checklist, site_b, "2026-02-30")
+    expect unreadable.status() == 400 and unreadable.text_at("field") == "date"
+    odd = correct(with_empty_key, anns_checklist, site_b, "2099-01-01")
+    expect odd.status() == 400 and odd.text_at("code") == "odd_key"
+    expect correct(region.bo, anns_checklist, site_b, "2099-01-01").status() == 404
+
+    early = region.correct(site_b, "2099-01-01")
+    expect early.status() == 400 and early.text_at("code") == "future_date"
+    shared = region.correct(site_b, "2026-01-06")
+    expect shared.status() == 409 and shared.text_at("code") == "shared_outing"
+    expect region.checklist().body == at_first
   })
 }
 

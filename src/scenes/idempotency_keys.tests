@@ -4,8 +4,8 @@ import random
 import server/scenarios { served_routes }
 import ./every_route { add_sample_rows, sample_request }
 import ./helpers {
-  NewChecklist, add_member, add_site, add_species, admin, correct, stored_checklists, submit,
-  test_keys, try_submit, with_keys, with_server,
+  NewChecklist, add_member, add_site, add_species, admin, correct, list_at, stored_checklists,
+  submit, test_keys, try_submit, with_keys, with_server,
 }
 import ./two_sites { Target, anns_checklist, site_a, site_b, with_anns_checklist }
 
@@ -36,6 +36,24 @@ test "a retry doesn't add a second checklist, even if a reply is lost" {
     _ = simulate(only: [:lost_reply], () => try_submit(ann, checklist))
     _ = submit(ann, checklist)
     expect ann.get("/checklists").int_at("items.size") == 1
+  })
+}
+
+test "a repeat gets its first reply after a correction, and 409 once its checklist is deleted" {
+  with_anns_checklist(region => {
+    keyed = with_keys(region.ann, ["k"])
+    checklist = NewChecklist { site_id: site_b, date: "2026-01-03" }
+    first = submit(keyed, checklist)
+    id = first.int_at("id")
+    expect correct(keyed, id, site_b, "2026-01-04").status() == 200
+    expect submit(keyed, checklist).body == first.body
+    expect region.ann.get("/checklists/{id}").text_at("date") == "2026-01-04"
+
+    expect region.ann.delete("/checklists/{id}").status() == 204
+    refusal = try_submit(keyed, checklist)
+    expect refusal.status() == 409 and refusal.text_at("code") == "already_done"
+    kept = list_at(region.ann.get("/checklists"), "items")
+    expect kept.map(summary => summary.int_at("id")) == [anns_checklist]
   })
 }
 

@@ -2,10 +2,12 @@
 import keys { KeyChecks }
 import server/scenarios
 import ./helpers {
-  NewChecklist, add_reviewer, add_site, add_species, admin, review, submit, submit_many,
-  suggestions, test_keys,
+  NewChecklist, add_reviewer, add_site, add_species, admin, list_at, review, sighting_id, submit,
+  submit_many, suggestions, test_keys,
 }
-import ./two_sites { chances, diver, news, site_a, site_b, vagrant, with_old_vagrant }
+import ./two_sites {
+  chances, diver, news, site_a, site_b, vagrant, with_anns_checklist, with_old_vagrant,
+}
 
 with scenarios
 with Keys, KeyChecks = test_keys()
@@ -70,5 +72,22 @@ test "a pending bird is news to nobody, and a protected one only to reviewers" {
     expect chances(raes) == ["B Diver 0.5263", "B Owl 0.2632"]
     expect news(raes) == ["Owl 2026-01-07 B 0", "Diver 2026-01-06 B 1"]
     expect raes.json_at("news.0.is_protected") == "true" and not raes.contains("Hoopoe")
+  })
+}
+
+test "a report that's waiting for a reviewer is a miss, until it's confirmed" {
+  with_anns_checklist(bird: "Harrier", region => {
+    (rae, hoopoe) = (add_reviewer("rae"), add_species("Hoopoe", is_rare: true))
+    region.outing(site_b, "2026-01-01", [hoopoe])
+    expect review(rae, sighting_id(hoopoe), "confirmed").status() == 204
+    for day in 4..=6 { region.outing(site_b, "2026-01-0{day}", [hoopoe]) }
+    expect chances(region.search()) == ["A Harrier 0.5", "B Hoopoe 0.2"]
+    expect news(region.search()) == ["Harrier 2026-01-05 A 0", "Hoopoe 2026-01-01 B 3"]
+
+    latest = list_at(rae.get("/sightings"), "items")[2]
+    expect latest.text_at("date") == "2026-01-06"
+    expect review(rae, latest.int_at("id"), "confirmed").status() == 204
+    expect chances(region.search()) == ["A Harrier 0.5", "B Hoopoe 0.4"]
+    expect news(region.search()) == ["Hoopoe 2026-01-06 B 0", "Harrier 2026-01-05 A 0"]
   })
 }

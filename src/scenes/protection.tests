@@ -4,7 +4,7 @@ import tasks
 import server/scenarios { Reply, served_routes }
 import ./every_route { add_sample_rows, sample_request }
 import ./helpers { add_species, admin, species_body, test_keys, with_keys, with_server }
-import ./two_sites { with_anns_checklist }
+import ./two_sites { has_nothing_to_offer, with_anns_checklist }
 
 with scenarios
 with Keys, KeyChecks = test_keys()
@@ -17,10 +17,6 @@ fn is_protected() -> Bool {
   admin().get("/species").json_at("items.0.is_protected") == "true"
 }
 
-fn is_empty(advice: Reply) -> Bool {
-  advice.json_at("suggestions") == "[]" and advice.json_at("news") == "[]"
-}
-
 test "a new name that's sent with out-of-date marks doesn't lift a protection" {
   with_anns_checklist(bird: "Harrier", region => {
     protected = change(species_body("Harrier", is_protected: true))
@@ -29,11 +25,11 @@ test "a new name that's sent with out-of-date marks doesn't lift a protection" {
     for lift_protection in [none, some(false)] {
       refusal = change(species_body("Hen Harrier", each(false, true), false, lift_protection))
       expect refusal.status() == 409 and refusal.text_at("code") == "protected_species"
-      expect stored() == protected.body and is_empty(region.search())
+      expect stored() == protected.body and has_nothing_to_offer(region.search())
     }
 
     expect change(species_body("Hen Harrier", is_protected: true)).status() == 200
-    expect is_empty(region.search())
+    expect has_nothing_to_offer(region.search())
   })
 }
 
@@ -49,7 +45,7 @@ test "a protection is lifted on request, and that field makes no other differenc
 
     for _ in 0..2 {
       kept = change(species_body("Harrier", is_protected: true, lift_protection: true))
-      expect kept.status() == 200 and is_protected() and is_empty(region.search())
+      expect kept.status() == 200 and is_protected() and has_nothing_to_offer(region.search())
     }
 
     new = species_body("Dodo", lift_protection: each(true, false))

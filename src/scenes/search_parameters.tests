@@ -50,6 +50,31 @@ test "a misspelt search is refused, and told which parameter is wrong" {
   })
 }
 
+test "an empty date is the same as none, but no other parameter may be empty" {
+  with_anns_checklist(region => {
+    undated = suggestions(region.cy, "radius_km=50&recent_days=7")
+    expect undated.status() == 200 and region.search(date: "").body == undated.body
+    for name in ["max_sites", "recent_days"] {
+      expect refuses(suggestions(region.cy, "radius_km=50&{name}="), name)
+    }
+
+    expect refuses(suggestions(region.cy, "radius_km="), "radius_km")
+  })
+}
+
+test "a search with several slips names an unknown parameter first, and recent_days last" {
+  with_server(() => {
+    for (query, wrong) in [
+      ("radius_km=50&recent_days=0&y=1&x=1", "y"),
+      ("recent_days=0", "radius_km"),
+      ("recent_days=0&radius_km=50&date=soon", "date"),
+      ("recent_days=0&radius_km=50&max_sites=0", "max_sites"),
+    ] {
+      expect refuses(suggestions(admin(), query), wrong)
+    }
+  })
+}
+
 test "a search takes its six parameters and names any other, though a list ignores it" {
   six: List<Text> = [
     "latitude=52", "longitude=1", "radius_km=50", "date=2026-01-07", "max_sites=1", "recent_days=7",

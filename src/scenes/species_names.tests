@@ -40,6 +40,16 @@ test "a stray space doesn't make an unprotected twin of a protected bird" {
   })
 }
 
+test "a site or an account keeps a name with stray spaces, which a species can't have" {
+  with_server(() => {
+    name = "Salt  Marsh "
+    _ = (add_site(name), add_member(name))
+    expect admin().get("/sites").text_at("items.0.name") == name
+    expect admin().get("/accounts").text_at("items.1.name") == name
+    expect admin().post("/species", species_body(name)).status() == 400
+  })
+}
+
 // Unicode's White_Space, apart from the plain space.
 const other_spaces: Text =
   "\t\n\u{b}\u{c}\r\u{85}\u{a0}\u{1680}\u{2028}\u{2029}\u{202f}\u{205f}\u{3000}"

@@ -123,3 +123,7 @@ pub fn news(advice: Reply) -> List<Text> {
     "{item.text_at("name")} {item.text_at("date")} {site} {item.int_at("misses_since")}"
   })
 }
+
+pub fn has_nothing_to_offer(advice: Reply) -> Bool {
+  advice.json_at("suggestions") == "[]" and advice.json_at("news") == "[]"
+}
