@@ -94,6 +94,13 @@ def checklist(species_ids, **more):
     return {"site_id": 1, "date": "2025-05-15", "is_complete": True, "sightings": sightings, **more}
 
 
+def longest_checklist():
+    longest = checklist(range(1, 1001))
+    for sighting in longest["sightings"]:
+        sighting["note"] = "n" * 1000
+    return longest
+
+
 def correct(member, checklist_id, site_id=1, date="2025-05-16"):
     visit = {"site_id": site_id, "date": date}
     corrected = call(member, "PUT", f"/checklists/{checklist_id}/visit", visit)
@@ -117,7 +124,7 @@ def reported_near_site_1(first_day, last_day, without_checklist):
     return {int(row) for row in rows.split()}
 
 
-def try_largest_requests(veteran, newcomer, collector):
+def time_searches(newcomer):
     advice = timed("widest suggestions", lambda: call(newcomer, "GET", WIDEST))
     assert len(advice["suggestions"]) == 10 and len(advice["sites"]) == SITES
     assert all(species["species_id"] % 50 for species in advice["missing_species"])
@@ -125,42 +132,49 @@ def try_largest_requests(veteran, newcomer, collector):
     assert len(lately["suggestions"]) == 10 and lately["missing_species"] == advice["missing_species"]
     assert lately["news"] and all(item["species_id"] % 50 for item in lately["news"])
     timed("suggestions within 50 km", lambda: call(newcomer, "GET", WIDEST.replace("500", "50")))
-    assert timed("a veteran's", lambda: call(veteran, "GET", WIDEST))["suggestions"] == []
+
+
+def time_a_veterans_requests(veteran):
+    assert timed("a veteran's suggestions", lambda: call(veteran, "GET", WIDEST))["suggestions"] == []
     timed("a veteran's life list", lambda: call(veteran, "GET", "/life-list"))
     timed("a veteran's checklists", lambda: call(veteran, "GET", "/checklists"))
     call(veteran, "POST", "/checklists", checklist([1]), 409 if CHECKLISTS >= QUOTA else 201)
+    timed("a veteran's correction", lambda: correct(veteran, 1, date="2025-11-01"))
 
+
+def time_the_longest_checklist(member):
+    longest = longest_checklist()
+    sent = timed("longest checklist", lambda: call(member, "POST", "/checklists", longest, 201))
+    assert len(sent["sightings"]) == 1000
+    call(member, "POST", "/checklists", checklist(range(1, 1002)), 400)
+    timed("correcting it", lambda: correct(member, sent["id"]))
+    for status in ["pending", "accepted"]:
+        timed(f"{status} sightings", lambda: call(ADMIN, "GET", f"/sightings?status={status}"))
+    timed("deleting it", lambda: call(member, "DELETE", f"/checklists/{sent['id']}", expect=204))
+
+
+def time_the_longest_list(member):
+    everything = {"species_ids": list(range(1, SPECIES + 1))}
+    timed("listing every species", lambda: call(member, "POST", "/life-list", everything, 204))
+    assert call(member, "GET", WIDEST)["missing_species"] == []
+    assert call(member, "GET", RECENT)["news"] == []
+
+
+def try_corrected_statuses(member, other):
     # This bird's only report is on the first day of May 15's season, which isn't in May 16's.
     early_bird = 999
-    call(newcomer, "POST", "/checklists", checklist([early_bird], date="2024-04-24"), 201)
+    call(other, "POST", "/checklists", checklist([early_bird], date="2024-04-24"), 201)
     [report] = call(ADMIN, "GET", f"/sightings?species_id={early_bird}")["items"]
     call(ADMIN, "POST", f"/sightings/{report['id']}/review", {"verdict": "confirmed"}, 204)
 
-    longest = checklist(range(1, 1001))
-    for sighting in longest["sightings"]:
-        sighting["note"] = "n" * 1000
-    sent = timed("longest checklist", lambda: call(collector, "POST", "/checklists", longest, 201))
-    assert len(sent["sightings"]) == 1000
+    sent = call(member, "POST", "/checklists", longest_checklist(), 201)
     assert sent["sightings"][early_bird - 1]["status"] == "accepted"
-    visit = {"site_id": 1, "date": "2025-05-16"}
-    refusal = call(collector, "PUT", f"/checklists/{sent['id']}/visit", visit, 400, key="")
-    assert refusal["code"] == "odd_key"
-    corrected = timed("correcting it", lambda: correct(collector, sent["id"]))
+    corrected = correct(member, sent["id"])
     usual = reported_near_site_1("04-25", "06-06", without_checklist=sent["id"])
     assert early_bird not in usual
     assert corrected["sightings"] == [
         each if each["species_id"] in usual else {**each, "status": "pending"} for each in sent["sightings"]
     ]
-    timed("a veteran's correction", lambda: correct(veteran, 1, date="2025-11-01"))
-    call(collector, "POST", "/checklists", checklist(range(1, 1002)), 400)
-    for status in ["pending", "accepted"]:
-        timed(f"{status} sightings", lambda: call(ADMIN, "GET", f"/sightings?status={status}"))
-    timed("deleting it", lambda: call(collector, "DELETE", f"/checklists/{sent['id']}", expect=204))
-
-    everything = {"species_ids": list(range(1, SPECIES + 1))}
-    timed("listing every species", lambda: call(collector, "POST", "/life-list", everything, 204))
-    assert call(collector, "GET", WIDEST)["missing_species"] == []
-    assert call(collector, "GET", RECENT)["news"] == []
 
 
 def try_a_late_verdict(member):
@@ -172,6 +186,21 @@ def try_a_late_verdict(member):
     timed("correcting 1,000 accepted birds", lambda: correct(member, sent["id"], remote))
     verdict = {"verdict": "rejected", "was": "accepted"}
     call(ADMIN, "POST", f"/sightings/{listed['id']}/review", verdict, 404)
+
+
+def try_an_odd_key(member):
+    sent = call(member, "POST", "/checklists", checklist([1]), 201)
+    visit = {"site_id": 1, "date": "2025-05-16"}
+    refusal = call(member, "PUT", f"/checklists/{sent['id']}/visit", visit, 400, key="")
+    assert refusal["code"] == "odd_key"
+
+
+def try_repeating_a_large_reply(member):
+    # Its reply is over 1 MiB, so it isn't kept.
+    sent = call(member, "POST", "/checklists", longest_checklist(), 201, key="large")
+    refusal = call(member, "POST", "/checklists", longest_checklist(), 409, key="large")
+    assert refusal["code"] == "already_done"
+    assert call(member, "GET", "/checklists")["items"][0]["id"] == sent["id"]
 
 
 def try_a_crowd(members):
@@ -225,8 +254,16 @@ try:
     wait_for_server()
     members = [add_member(number) for number in range(MEMBERS)]
     timed("filling the region", fill_region)
-    try_largest_requests(*members[:3])
-    try_a_late_verdict(members[2])
+    veteran, newcomer, collector = members[:3]
+    time_searches(newcomer)
+    time_a_veterans_requests(veteran)
+    time_the_longest_checklist(collector)
+    time_the_longest_list(collector)
+
+    try_corrected_statuses(collector, newcomer)
+    try_a_late_verdict(collector)
+    try_an_odd_key(collector)
+    try_repeating_a_large_reply(collector)
     try_a_crowd(members[1:])
     timed("reaching the quota", try_the_quota)
 finally:
