@@ -9,6 +9,7 @@ import server/row
 import server/verbs { Verbs }
 import ./access { Bearer, Member, Reviewer, Site }
 import ./geo { Latitude, Longitude }
+import ./names { Name }
 
 pub fn add_routes(edit router: http.Router<Bearer>) {
   router.query("GET /sites", list_sites)
@@ -16,16 +17,13 @@ pub fn add_routes(edit router: http.Router<Bearer>) {
   router.change("PUT /sites/:id", replace_site)
 }
 
-type Name = Text where 1 <= it.char_count() <= 100
-data Search is http.Query { name: Name? = none }
-
-fn list_sites(_: Member, edit tx: Tx, search: Search, paging: owned.Wanted<500>) -> Page<Site> {
-  var rows = access.sites()
-  if search.name is some(part) {
-    rows = rows.where("name ilike '%' || {db.escape_like(part)} || '%'")
-  }
-
-  tx.page<Site>(rows, "id", paging.page())
+fn list_sites(
+  _: Member,
+  edit tx: Tx,
+  filter: names.Filter,
+  paging: owned.Wanted<500>,
+) -> Page<Site> {
+  tx.page<Site>(filter.apply(access.sites()), "id", paging.page())
 }
 
 data Details is Json { name: Name, latitude: Latitude, longitude: Longitude }

@@ -7,6 +7,7 @@ import server/owned
 import server/row
 import server/verbs { Verbs }
 import ./access { Admin, Bearer, Member, Species }
+import ./names { Name }
 
 pub fn add_routes(edit router: http.Router<Bearer>) {
   router.query("GET /species", list_species)
@@ -14,21 +15,13 @@ pub fn add_routes(edit router: http.Router<Bearer>) {
   router.change("PUT /species/:id", replace_species)
 }
 
-type Name = Text where 1 <= it.char_count() <= 100
-data Search is http.Query { name: Name? = none }
-
 fn list_species(
   _: Member,
   edit tx: Tx,
-  search: Search,
+  filter: names.Filter,
   paging: owned.Wanted<500>,
 ) -> Page<Species> {
-  var rows = access.species()
-  if search.name is some(part) {
-    rows = rows.where("name ilike '%' || {db.escape_like(part)} || '%'")
-  }
-
-  tx.page<Species>(rows, "id", paging.page())
+  tx.page<Species>(filter.apply(access.species()), "id", paging.page())
 }
 
 // Stray white space would let a protected bird have an unprotected twin. Older names may have some,
