@@ -33,11 +33,11 @@ fn is_plainly_spaced(name: Str) -> Bool {
   name.split(' ').all(word => not word.is_empty() and not word.chars.any(c => c.is_space()))
 }
 
-// The marks have no defaults, so that a request can't lift a protection by leaving it out.
-data Details is Json { name: NewName, is_rare: Bool, is_protected: Bool }
+// The marks have no defaults, so that a bird isn't left unprotected by an oversight.
+data NewSpecies is Json { name: NewName, is_rare: Bool, is_protected: Bool }
 
 // A name that's taken gets 409, from the unique index.
-fn add_species(admin: Admin, edit tx: Tx, new: Details) -> Created<Species> {
+fn add_species(admin: Admin, edit tx: Tx, new: NewSpecies) -> Created<Species> {
   Created(row.required(tx.execute_one<Species>("""
     insert into {access.editable_species(admin)} (name, is_rare, is_protected)
     values ({new.name}, {new.is_rare}, {new.is_protected}) returning *
@@ -59,14 +59,12 @@ fn replace_species(admin: Admin, edit tx: Tx, id: Int, sent: Replacement) -> Spe
 }
 
 fn replaced(was: Species, sent: Replacement) -> Species {
+  // Together, these say that no protection is lifted by a request that doesn't ask for that.
   claim fails == (was.is_protected and not sent.is_protected and not sent.lift_protection)
   claim if succeeds {
     (result.id, result.name, result.is_rare, result.is_protected)
       == (was.id, sent.name, sent.is_rare, sent.is_protected)
   }
-
-  // No bird is given away by a request that doesn't say so.
-  claim if succeeds and was.is_protected and not sent.lift_protection { result.is_protected }
 
   // The admin may have read the marks before someone else protected it.
   if was.is_protected and not sent.is_protected and not sent.lift_protection {
