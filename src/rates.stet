@@ -1,4 +1,6 @@
-// Counts what has been reported near a place, in a season.
+// Finds the sites near a place, and reads what everyone has reported at them: the counts behind a
+// search, its news, and the history that says whether a sighting is unusual. All three go by
+// `counted` and `reports`, which say what counts.
 import sql { Row }
 import time { Date, DayNumber }
 import server/db { Tx }
@@ -9,6 +11,8 @@ import ./geo { Point }
 import ./recency { DatedTally, RecentDays, Timeline }
 import ./season
 import ./unusual { History }
+
+// ## Finding sites
 
 pub data NearbySite { site: Site, distance_km: F64 }
 
@@ -32,10 +36,41 @@ pub fn sites_near(edit tx: Tx, center: Point, radius_km: F64) -> List<NearbySite
     .sorted_by(nearby => (nearby.distance_km, nearby.site.id.value))
 }
 
+// ## What counts
+
 fn outings_in_season(site_ids: [Int], date: Date) -> sql.Rows<DatedOuting> {
   days = season.days_around(season.calendar_day(date))
   access.dated_outings().where("site_id = any({site_ids}) and calendar_day = any({days}::int[])")
 }
+
+// The days are sent as numbers, since they may reach back to the year 0, which Postgres can't read.
+// The column stands alone, so that Postgres can tell how many rows will match.
+fn is_recent(days: RecentDays) -> sql.Fragment<DatedOuting> {
+  last = days.last.day_number()
+  first = last - days.count + 1
+  "date between date '1970-01-01' + {first}::int and date '1970-01-01' + {last}::int"
+}
+
+// An outing counts if it has a complete checklist, and only once however many it has (rules 2 and
+// 3).
+fn counted(outings: sql.Rows<DatedOuting>) -> sql.Rows<DatedOuting> {
+  outings.where("id in (select outing_id from {access.complete_checklists()} checklist)")
+}
+
+data Report is Row { outing_id: Int, site_id: Int, date: Date, species_id: Int }
+
+// An outing reports each species that has a trusted sighting on any of its complete checklists.
+// Companions who both list a species each have a row here, so take distinct ones (rule 3).
+fn reports(member: Member, outings: sql.Rows<DatedOuting>) -> sql.Rows<Report> {
+  """
+    select outing.id as outing_id, site_id, date, species_id
+    from {outings} outing
+    join {access.complete_checklists()} checklist on outing_id = outing.id
+    join {access.trusted_sightings(member)} sighting on checklist_id = checklist.id
+    """
+}
+
+// ## A search's counts
 
 data SiteOutings is Row { site_id: Int, outings: Size }
 
@@ -54,17 +89,13 @@ pub fn count(edit tx: Tx, member: Member, sites: [NearbySite], date: Date) -> Li
   site_ids = sites.map(nearby => nearby.site.id.value)
   outings = outings_in_season(site_ids, date)
   totals = tx.all<SiteOutings>("""
-    select site_id, count(distinct outing.id) as outings
-    from {outings} outing join {access.complete_checklists()} checklist on outing_id = outing.id
-    group by site_id
+    select site_id, count(*) as outings from {counted(outings)} outing group by site_id
     """)
   reported = tx.all<SiteReports>("""
     select site_id, array_agg(species_id) as species_ids, array_agg(reports) as reports
     from (
-      select site_id, species_id, count(distinct outing.id) as reports
-      from {outings} outing
-      join {access.complete_checklists()} checklist on outing_id = outing.id
-      join {access.trusted_sightings(member)} sighting on checklist_id = checklist.id
+      select site_id, species_id, count(distinct outing_id) as reports
+      from {reports(member, outings)} report
       group by site_id, species_id
     ) tally
     group by site_id
@@ -77,14 +108,6 @@ pub fn count(edit tx: Tx, member: Member, sites: [NearbySite], date: Date) -> Li
     outings: outings_at.get(id) else 0,
     tallies: tallies_at.swap_remove(id) else [],
   })
-}
-
-// The days are sent as numbers, since they may reach back to the year 0, which Postgres can't read.
-// The column stands alone, so that Postgres can tell how many rows will match.
-fn is_recent(days: RecentDays) -> sql.Fragment<DatedOuting> {
-  last = days.last.day_number()
-  first = last - days.count + 1
-  "date between date '1970-01-01' + {first}::int and date '1970-01-01' + {last}::int"
 }
 
 data DatedOutings is Row { site_id: Int, outings: Size, recent_outings: Size, dates: List<Date> }
@@ -120,10 +143,10 @@ pub fn timelines(
   site_ids = sites.map(nearby => nearby.site.id.value)
   outings = outings_in_season(site_ids, days.last)
   totals = tx.all<DatedOutings>("""
-    select site_id, count(distinct outing.id) as outings,
-      count(distinct outing.id) filter (where {is_recent(days)}) as recent_outings,
+    select site_id, count(*) as outings,
+      count(*) filter (where {is_recent(days)}) as recent_outings,
       array_agg(distinct date) as dates
-    from {outings} outing join {access.complete_checklists()} checklist on outing_id = outing.id
+    from {counted(outings)} outing
     group by site_id
     """)
   reported = tx.all<DatedReports>("""
@@ -136,10 +159,8 @@ pub fn timelines(
         min(date) - date '1970-01-01' as first_reported,
         max(date) - date '1970-01-01' as last_reported
       from (
-        select distinct on (site_id, species_id, outing.id) site_id, species_id, date
-        from {outings} outing
-        join {access.complete_checklists()} checklist on outing_id = outing.id
-        join {access.trusted_sightings(member)} sighting on checklist_id = checklist.id
+        select distinct on (site_id, species_id, outing_id) site_id, species_id, date
+        from {reports(member, outings)} report
       ) report
       group by site_id, species_id
     ) tally
@@ -159,6 +180,8 @@ pub fn timelines(
     }
   })
 }
+
+// ## The news
 
 // `misses_since` is how many outings count at the site on later recent days.
 pub data LastSeen is Row { species_id: Int, date: Date, site_id: Int, misses_since: Int }
@@ -189,13 +212,15 @@ pub fn last_seen(
       order by species_id, date desc
     ) latest
     left join (
-      select site_id, date, count(distinct outing.id) as outings
-      from {outings} outing join {access.complete_checklists()} checklist on outing_id = outing.id
+      select site_id, date, count(*) as outings
+      from {counted(outings)} outing
       group by site_id, date
     ) later on later.site_id = latest.site_id and later.date > latest.date
     group by species_id, latest.date, latest.site_id
     """)
 }
+
+// ## An area's history
 
 // Finds which of some species have been reported around a site, in the season of `date`. It stops
 // counting outings once the area is known to be well watched. An outing that's being corrected
@@ -212,17 +237,10 @@ pub fn history(
   var outings = outings_in_season(area.map(nearby => nearby.site.id.value), date)
   if without_outing is some(id) { outings = outings.where("id <> {id}") }
   total = row.required(tx.one<Int>("""
-    select count(*) from (
-      select 1 from {outings} outing
-      where exists (select 1 from {access.complete_checklists()} checklist where checklist.outing_id = outing.id)
-      limit {unusual.well_watched}
-    ) counted
+    select count(*) from (select 1 from {counted(outings)} outing limit {unusual.well_watched}) enough
     """))
   reported = tx.all<Int>("""
-    select distinct species_id
-    from {outings} outing
-    join {access.complete_checklists()} checklist on outing_id = outing.id
-    join {access.trusted_sightings(member)} sighting on checklist_id = checklist.id
+    select distinct species_id from {reports(member, outings)} report
     where species_id = any({species_ids})
     """)
   History { outings: total, reported: Set.of(reported) }
