@@ -51,8 +51,8 @@ fn is_recent(days: RecentDays) -> sql.Fragment<DatedOuting> {
   "date between date '1970-01-01' + {first}::int and date '1970-01-01' + {last}::int"
 }
 
-// An outing counts if it has a complete checklist, and only once however many it has (rules 2 and
-// 3).
+// An outing counts if it has a complete checklist (rule 2). It has one row here, however many
+// people shared it (rule 3).
 fn counted(outings: sql.Rows<DatedOuting>) -> sql.Rows<DatedOuting> {
   outings.where("id in (select outing_id from {access.complete_checklists()} checklist)")
 }
@@ -72,113 +72,143 @@ fn reports(member: Member, outings: sql.Rows<DatedOuting>) -> sql.Rows<Report> {
 
 // ## A search's counts
 
-data SiteOutings is Row { site_id: Int, outings: Size }
-
-// A row for each site is much quicker to read than one for each species there.
-data SiteReports is Row { site_id: Int, species_ids: List<Int>, reports: List<Int> }
-
-fn SiteReports.tallies(self) -> List<Tally> {
-  List
-    .filled_by(@reports.size, i => Tally { species_id: @species_ids[i], reports: @reports[i] })
-    .sorted_by(tally => tally.species_id)
-}
-
-// Returns each site's counts, in the order given. An outing counts if it has a complete checklist,
-// and it reports each species that's on any of its complete checklists.
+// Returns each site's counts, in the order given.
 pub fn count(edit tx: Tx, member: Member, sites: [NearbySite], date: Date) -> List<Counts> {
-  site_ids = sites.map(nearby => nearby.site.id.value)
-  outings = outings_in_season(site_ids, date)
-  totals = tx.all<SiteOutings>("""
-    select site_id, count(*) as outings from {counted(outings)} outing group by site_id
-    """)
-  reported = tx.all<SiteReports>("""
-    select site_id, array_agg(species_id) as species_ids, array_agg(reports) as reports
-    from (
-      select site_id, species_id, count(distinct outing_id) as reports
-      from {reports(member, outings)} report
-      group by site_id, species_id
-    ) tally
-    group by site_id
-    """)
-
-  // A site that's in neither result has had no complete outing.
-  outings_at = Map.of(totals, total => (total.site_id, total.outings))
-  var tallies_at = Map.of(reported, site => (site.site_id, site.tallies()))
-  site_ids.map(id => Counts {
-    outings: outings_at.get(id) else 0,
-    tallies: tallies_at.swap_remove(id) else [],
+  read_sites(edit tx, member, sites, date, none, (total, reported) => Counts {
+    outings: total.outings,
+    tallies: reported.by_species(at => Tally {
+      species_id: reported.species_ids[at],
+      reports: reported.reports[at],
+    }),
   })
 }
 
-data DatedOutings is Row { site_id: Int, outings: Size, recent_outings: Size, dates: List<Date> }
-
-data DatedReports is Row {
-  site_id: Int,
-  species_ids: List<Int>,
-  reports: List<Int>,
-  recent_reports: List<Int>,
-  first_reported: List<DayNumber>,
-  last_reported: List<DayNumber>,
-}
-
-fn DatedReports.tallies(self) -> List<DatedTally> {
-  List
-    .filled_by(@reports.size, i => DatedTally {
-      species_id: @species_ids[i],
-      reports: @reports[i],
-      recent_reports: @recent_reports[i],
-      first_reported: @first_reported[i],
-      last_reported: @last_reported[i],
-    })
-    .sorted_by(tally => tally.species_id)
-}
-
-// Counts as `count` does, and also reads the dates, which takes longer.
+// Returns the same counts with their dates, which take more time and memory.
 pub fn timelines(
   edit tx: Tx,
   member: Member,
   sites: [NearbySite],
   days: RecentDays,
 ) -> List<Timeline> {
-  site_ids = sites.map(nearby => nearby.site.id.value)
-  outings = outings_in_season(site_ids, days.last)
-  totals = tx.all<DatedOutings>("""
-    select site_id, count(*) as outings,
-      count(*) filter (where {is_recent(days)}) as recent_outings,
-      array_agg(distinct date) as dates
-    from {counted(outings)} outing
-    group by site_id
-    """)
-  reported = tx.all<DatedReports>("""
-    select site_id, array_agg(species_id) as species_ids, array_agg(reports) as reports,
-      array_agg(recent_reports) as recent_reports,
-      array_agg(first_reported) as first_reported, array_agg(last_reported) as last_reported
-    from (
-      select site_id, species_id, count(*) as reports,
-        count(*) filter (where {is_recent(days)}) as recent_reports,
-        min(date) - date '1970-01-01' as first_reported,
-        max(date) - date '1970-01-01' as last_reported
-      from (
-        select distinct on (site_id, species_id, outing_id) site_id, species_id, date
-        from {reports(member, outings)} report
-      ) report
-      group by site_id, species_id
-    ) tally
-    group by site_id
-    """)
-
-  totals_at = Map.of(totals, total => (total.site_id, total))
-  var tallies_at = Map.of(reported, site => (site.site_id, site.tallies()))
-  site_ids.map(id => {
-    total = totals_at.get(id)
-      else return Timeline { outings: 0, recent_outings: 0, runs: 0, tallies: [] }
-    Timeline {
-      outings: total.outings,
-      recent_outings: total.recent_outings,
-      runs: Set.of(total.dates.map(date => season.run_of(date, days.last))).size,
-      tallies: tallies_at.swap_remove(id) else [],
-    }
+  read_sites(edit tx, member, sites, days.last, days, (total, reported) => Timeline {
+    outings: total.outings,
+    recent_outings: total.recent_outings,
+    runs: Set.of(total.dates.map(date => season.run_of(date, days.last))).size,
+    tallies: reported.by_species(at => DatedTally {
+      species_id: reported.species_ids[at],
+      reports: reported.reports[at],
+      recent_reports: reported.recent_reports[at],
+      first_reported: reported.first_reported[at],
+      last_reported: reported.last_reported[at],
+    }),
   })
+}
+
+// The fields after `outings` are only read for a search with recent days.
+data SiteOutings is Row {
+  site_id: Int,
+  outings: Size = 0,
+  recent_outings: Size = 0,
+  dates: List<Date> = [],
+}
+
+// Each list has an item for each species, since a row for each would be much slower to read. The
+// lists after `reports` are only read for a search with recent days.
+data SiteReports is Row {
+  site_id: Int,
+  species_ids: List<Int> = [],
+  reports: List<Int> = [],
+  recent_reports: List<Int> = [],
+  first_reported: List<DayNumber> = [],
+  last_reported: List<DayNumber> = [],
+}
+
+// Makes a tally from each position in the lists, in order of the species' ids.
+fn SiteReports.by_species<T: Owned>(self, tally_at: fn(Int) -> T) -> List<T> {
+  List
+    .filled_by(@species_ids.size, at => at)
+    .sorted_by(at => @species_ids[at])
+    .map(at => tally_at(at))
+}
+
+// Counts at each site in the season of `date`, and returns what `build` makes of its two rows.
+fn read_sites<T: Owned>(
+  edit tx: Tx,
+  member: Member,
+  sites: [NearbySite],
+  date: Date,
+  recent: RecentDays?,
+  build: fn(SiteOutings, SiteReports) -> T,
+) -> List<T> {
+  site_ids = sites.map(nearby => nearby.site.id.value)
+  outings = outings_in_season(site_ids, date)
+  var totals = Map<Int, SiteOutings>(), reported = Map<Int, SiteReports>()
+  for site in take tx.all<SiteOutings>(outings_by_site(outings, recent)) {
+    totals[site.site_id] = site
+  }
+
+  for site in take tx.all<SiteReports>(reports_by_site(member, outings, recent)) {
+    reported[site.site_id] = site
+  }
+
+  // A site has no row where it has nothing to count.
+  site_ids.map(site_id => {
+    total = totals.swap_remove(site_id) else SiteOutings { site_id }
+    build(total, reported.swap_remove(site_id) else SiteReports { site_id })
+  })
+}
+
+fn outings_by_site(
+  outings: sql.Rows<DatedOuting>,
+  recent: RecentDays?,
+) -> sql.Statement<SiteOutings> {
+  dates: sql.Fragment<SiteOutings> = match recent {
+    some(days) => """
+      count(*) filter (where {is_recent(days)}) as recent_outings, array_agg(distinct date) as dates
+      """
+    none => "0 as recent_outings, array[]::date[] as dates"
+  }
+
+  "select site_id, count(*) as outings, {dates} from {counted(outings)} outing group by site_id"
+}
+
+// Both statements count each outing once. `count(distinct …)` is the quicker way without dates, and
+// `distinct on` with them, by a second or more in slow/richest_region.py.
+fn reports_by_site(
+  member: Member,
+  outings: sql.Rows<DatedOuting>,
+  recent: RecentDays?,
+) -> sql.Statement<SiteReports> {
+  match recent {
+    none => """
+      select site_id, array_agg(species_id) as species_ids, array_agg(reports) as reports,
+        array[]::int[] as recent_reports,
+        array[]::int[] as first_reported, array[]::int[] as last_reported
+      from (
+        select site_id, species_id, count(distinct outing_id) as reports
+        from {reports(member, outings)} report
+        group by site_id, species_id
+      ) tally
+      group by site_id
+      """
+    some(days) => """
+      select site_id, array_agg(species_id) as species_ids, array_agg(reports) as reports,
+        array_agg(recent_reports) as recent_reports,
+        array_agg(first_reported) as first_reported, array_agg(last_reported) as last_reported
+      from (
+        select site_id, species_id, count(*) as reports,
+          count(*) filter (where {is_recent(days)}) as recent_reports,
+          min(date) - date '1970-01-01' as first_reported,
+          max(date) - date '1970-01-01' as last_reported
+        from (
+          select distinct on (site_id, species_id, outing_id) site_id, species_id, date
+          from {reports(member, outings)} report
+        ) report
+        group by site_id, species_id
+      ) tally
+      group by site_id
+      """
+  }
 }
 
 // ## The news
