@@ -13,13 +13,13 @@ import server/repeats
 import server/row
 import server/row_ids { Id }
 import server/verbs { Verbs }
-import ./access { Bearer, Checklists, Member, Site, Species }
+import ./access { Bearer, Checklists, Member, Species }
 import ./outings
-import ./rates
 import ./unusual { History, Status }
+import ./visits { Visit }
 
 pub fn add_routes(edit router: http.Router<Bearer>) {
-  router.change_after("POST /checklists", look_around, submit)
+  router.change_after("POST /checklists", prepare_submission, submit)
   router.query("GET /checklists", list_checklists)
   router.query("GET /checklists/:id", show_checklist)
 
@@ -27,7 +27,7 @@ pub fn add_routes(edit router: http.Router<Bearer>) {
   router.change_then("PUT /checklists/:id/outing", join_outing, find_checklist)
 
   // So may this one, but `change_then` can't read ahead. So `correct` keeps the key itself.
-  router.change_after("PUT /checklists/:id/visit", plan_correction, correct, key: :ignored)
+  router.change_after("PUT /checklists/:id/visit", prepare_correction, correct, key: :ignored)
   router.change("DELETE /checklists/:id", delete_checklist)
 }
 
@@ -93,24 +93,18 @@ data NewChecklist is Json {
   outing_code: Uuid? = none,
 }
 
+fn NewChecklist.visit(self) -> Visit { Visit { site_id: @site_id, date: @date } }
+
 data SightingToAdd is Row { species_id: Int, count: Int?, note: Text?, status: Status }
 
 data Submission { new: NewChecklist, history: History }
 
-// This reads ahead of the change, which would otherwise conflict with every other checklist that's
-// being sent from the area. So it may miss those, and a member may just overshoot their quota.
-fn look_around(member: Member, take _key: http.CallKey, new: NewChecklist) -> Submission {
-  check_date(new.date, Clock.now())
+// The quota is checked ahead of the change too, so a member may just overshoot it.
+fn prepare_submission(member: Member, take _key: http.CallKey, new: NewChecklist) -> Submission {
+  new.visit().check_date(Clock.now())
   history = db.snapshot(tx => {
     check_quota(edit tx, member)
-    site = known_site(edit tx, new.site_id)
-    rates.history(
-      edit tx,
-      member,
-      site,
-      new.date,
-      new.sightings.map(sighting => sighting.species_id),
-    )
+    new.visit().history(edit tx, member, new.sightings.map(sighting => sighting.species_id))
   })
 
   Submission { new, history }
@@ -120,8 +114,8 @@ fn submit(member: Member, edit tx: Tx, submission: Submission) -> Created<Checkl
   new = submission.new
   sightings = with_statuses(edit tx, new.sightings, submission.history)
   outing_id = match new.outing_code {
-    some(code) => outings.find_to_join(edit tx, code, new.site_id, new.date)
-    none => outings.start(edit tx, new.site_id, new.date)
+    some(code) => outings.find_to_join(edit tx, code, new.visit())
+    none => outings.start(edit tx, new.visit())
   }
 
   // A member's second checklist for one outing gets 409, from the unique key.
@@ -132,21 +126,6 @@ fn submit(member: Member, edit tx: Tx, submission: Submission) -> Created<Checkl
   _ = tx.insert_all(access.own_sightings(member).under_parent(id), sightings)
   if new.outing_code is not none { outings.withdraw_companions_verdicts(edit tx, outing_id) }
   Created(show_checklist(member, edit tx, id))
-}
-
-// The date is the site's own, and the earliest time zone is 14 hours ahead of UTC.
-fn check_date(date: Date, now: Moment) {
-  if date.is_after(time.date(now + 14h)) {
-    fail error.bad_request("That date hasn't come yet.", code: "future_date")
-  }
-
-  if date.year == 0 {
-    fail error.bad_request("There was no year 0.", code: "no_such_date")
-  }
-}
-
-fn known_site(edit tx: Tx, site_id: Int) -> Site {
-  error.check_field("site_id", tx.find<Site>(access.sites(), site_id), "isn't a site")
 }
 
 fn check_quota(edit tx: Tx, member: Member) {
@@ -178,7 +157,6 @@ fn with_statuses(edit tx: Tx, sightings: [NewSighting], history: History) -> Lis
 }
 
 data Joining is Json { outing_code: Uuid }
-data Membership is Row { id: Int, outing_id: Int }
 
 // This is for companions who each sent a checklist before they swapped a code. If the
 // checklist would leave a companion behind, a rule in database.stet refuses with 409.
@@ -188,13 +166,10 @@ fn join_outing(
   id: Int,
   joining: Joining,
 ) -> http.Noted<db.NoNote, Int> {
-  summary = error.found(tx.find<Summary>(summaries(member), id))
-  outing_id = outings.find_to_join(edit tx, joining.outing_code, summary.site_id, summary.date)
-
-  before = row.required(tx.find<Membership>(access.own_checklists(member), id))
-  tx.save(access.own_checklists(member), before, Membership { id, outing_id })
+  before = outings.placement(edit tx, member, id)
+  outing_id = outings.find_to_join(edit tx, joining.outing_code, before.visit)
+  _ = outings.move_checklist(edit tx, member, before, outing_id)
   outings.withdraw_companions_verdicts(edit tx, outing_id)
-  outings.delete_if_empty(edit tx, before.outing_id)
   http.Noted { note: (), reply: id }
 }
 
@@ -209,11 +184,9 @@ fn delete_checklist(member: Member, edit tx: Tx, id: Int) {
 
 // ## Correcting
 
-data Visit is Json { site_id: Int, date: Date }
 data Correction { id: Int, visit: Visit, history: History, key: repeats.Key? }
 
-// This reads ahead of the change, for the same reason as `look_around`.
-fn plan_correction(
+fn prepare_correction(
   member: Member,
   take _key: http.CallKey,
   request: http.Request,
@@ -222,12 +195,11 @@ fn plan_correction(
 ) -> Correction {
   key = correction_key(member, request, visit)
   history = db.snapshot(tx => {
-    own = error.found(tx.find<Membership>(access.own_checklists(member), id))
-    check_date(visit.date, Clock.now())
-    site = known_site(edit tx, visit.site_id)
+    own = outings.placement(edit tx, member, id)
+    visit.check_date(Clock.now())
     species_ids =
       tx.all<Int>("select species_id from {access.own_sightings(member)} where checklist_id = {id}")
-    rates.history(edit tx, member, site, visit.date, species_ids, without_outing: own.outing_id)
+    visit.history(edit tx, member, species_ids, without_outing: own.outing_id)
   })
 
   Correction { id, visit, history, key }
@@ -244,7 +216,7 @@ fn correction_key(member: Member, request: http.Request, visit: Visit) -> repeat
 }
 
 fn correct(member: Member, edit tx: Tx, correction: Correction) -> Checklist {
-  match tx.once(correction.key, same => move_checklist(member, edit same, correction)) {
+  match tx.once(correction.key, same => apply(member, edit same, correction)) {
     :first(id) | :repeat(id) => show_checklist(member, edit tx, id)
     :different => fail error.conflict("That key was for another request.", code: "key_reused")
     :running => fail repeats.still_running()
@@ -253,15 +225,17 @@ fn correct(member: Member, edit tx: Tx, correction: Correction) -> Checklist {
 
 // An outing never changes, so the checklist moves to a new one, and the old one goes with its code.
 // Returns the checklist's id.
-fn move_checklist(member: Member, edit tx: Tx, correction: Correction) -> Int {
+fn apply(member: Member, edit tx: Tx, correction: Correction) -> Int {
   (id, visit) = (correction.id, correction.visit)
-  summary = error.found(tx.find<Summary>(summaries(member), id))
-  if visit.site_id == summary.site_id and visit.date == summary.date { return id }
+  before = outings.placement(edit tx, member, id)
+  if visit == before.visit { return id }
 
-  before = row.required(tx.find<Membership>(access.own_checklists(member), id))
-  outing_id = outings.start(edit tx, visit.site_id, visit.date)
-  tx.save(access.own_checklists(member), before, Membership { id, outing_id })
-  outings.delete_unless_shared(edit tx, before.outing_id)
+  left = outings.move_checklist(edit tx, member, before, outings.start(edit tx, visit))
+  if left == :companions {
+    // This undoes the move.
+    fail error.conflict("A shared outing can't be corrected.", code: "shared_outing")
+  }
+
   judge_again(edit tx, member, id, correction.history)
 
   // A reviewer may be about to judge what they saw at the old site and date. New ids make that
