@@ -1,5 +1,5 @@
-// A checklist is what one member saw on one outing. They may correct its site and date. Its birds
-// can't be edited, so to change those, they delete it and send another.
+// A checklist is what one member saw on one outing. Its birds can't be edited, so to change those,
+// they delete it and send another. corrections.stet changes its site and date.
 import error
 import format
 import json { Json }
@@ -9,7 +9,6 @@ import uuid { Uuid }
 import server/db { Page, Tx }
 import server/http { Created }
 import server/owned
-import server/repeats
 import server/row
 import server/row_ids { Id }
 import server/verbs { Verbs }
@@ -22,18 +21,15 @@ pub fn add_routes(edit router: http.Router<Bearer>) {
   router.change_after("POST /checklists", prepare_submission, submit)
   router.query("GET /checklists", list_checklists)
   router.query("GET /checklists/:id", show_checklist)
+  router.change("DELETE /checklists/:id", delete_checklist)
 
   // The reply may be thousands of times the size of the request, so it isn't kept for a repeat.
   router.change_then("PUT /checklists/:id/outing", join_outing, find_checklist)
-
-  // So may this one, but `change_then` can't read ahead. So `correct` keeps the key itself.
-  router.change_after("PUT /checklists/:id/visit", prepare_correction, correct, key: :ignored)
-  router.change("DELETE /checklists/:id", delete_checklist)
 }
 
 // ## Reading
 
-data Summary is Json, Row {
+pub data Summary is Json, Row {
   id: Id<Checklists>,
   site_id: Int,
   date: Date,
@@ -41,9 +37,15 @@ data Summary is Json, Row {
   outing_code: Uuid,
 }
 
-data Sighting is Json, Row { species_id: Int, name: Text, count: Int?, note: Text?, status: Status }
+pub data Sighting is Json, Row {
+  species_id: Int,
+  name: Text,
+  count: Int?,
+  note: Text?,
+  status: Status,
+}
 
-data Checklist is Json { summary: format.Flat<Summary>, sightings: List<Sighting> }
+pub data Checklist is Json { summary: format.Flat<Summary>, sightings: List<Sighting> }
 
 // The sightings are deleted with their checklist, so its id covers their text.
 Checklist is row_ids.Searchable { skip sightings }
@@ -60,7 +62,7 @@ fn list_checklists(member: Member, edit tx: Tx, paging: owned.Wanted<100>) -> Pa
   tx.page<Summary>(summaries(member), "id desc", paging.page())
 }
 
-fn show_checklist(member: Member, edit tx: Tx, id: Int) -> Checklist {
+pub fn show_checklist(member: Member, edit tx: Tx, id: Int) -> Checklist {
   error.found(find_checklist(member, edit tx, id))
 }
 
@@ -74,7 +76,7 @@ fn find_checklist(member: Member, edit tx: Tx, id: Int) -> Checklist? {
   Checklist { summary: format.Flat(summary), sightings }
 }
 
-// ## Writing
+// ## Sending
 
 const max_checklists_each = 50_000
 
@@ -156,6 +158,8 @@ fn with_statuses(edit tx: Tx, sightings: [NewSighting], history: History) -> Lis
   })
 }
 
+// ## Joining an outing
+
 data Joining is Json { outing_code: Uuid }
 
 // This is for companions who each sent a checklist before they swapped a code. If the
@@ -173,6 +177,8 @@ fn join_outing(
   http.Noted { note: (), reply: id }
 }
 
+// ## Deleting
+
 fn delete_checklist(member: Member, edit tx: Tx, id: Int) {
   outing_id = error.found(
     tx.execute_one<Int>(
@@ -180,84 +186,4 @@ fn delete_checklist(member: Member, edit tx: Tx, id: Int) {
     )
   )
   outings.delete_if_empty(edit tx, outing_id)
-}
-
-// ## Correcting
-
-data Correction { id: Int, visit: Visit, history: History, key: repeats.Key? }
-
-fn prepare_correction(
-  member: Member,
-  take _key: http.CallKey,
-  request: http.Request,
-  id: Int,
-  visit: Visit,
-) -> Correction {
-  key = correction_key(member, request, visit)
-  history = db.snapshot(tx => {
-    own = outings.placement(edit tx, member, id)
-    visit.check_date(Clock.now())
-    species_ids =
-      tx.all<Int>("select species_id from {access.own_sightings(member)} where checklist_id = {id}")
-    visit.history(edit tx, member, species_ids, without_outing: own.outing_id)
-  })
-
-  Correction { id, visit, history, key }
-}
-
-fn correction_key(member: Member, request: http.Request, visit: Visit) -> repeats.Key? {
-  // This is the library's check, so it refuses the keys that other routes do. Having none is fine.
-  repeats.require_key(request) catch e {
-    if e.client_code() != "key_required" { fail e }
-  }
-
-  request.header("idempotency-key")
-    .map(text => repeats.key(request, "{member.id()}", text, compared: visit))
-}
-
-fn correct(member: Member, edit tx: Tx, correction: Correction) -> Checklist {
-  match tx.once(correction.key, same => apply(member, edit same, correction)) {
-    :first(id) | :repeat(id) => show_checklist(member, edit tx, id)
-    :different => fail error.conflict("That key was for another request.", code: "key_reused")
-    :running => fail repeats.still_running()
-  }
-}
-
-// An outing never changes, so the checklist moves to a new one, and the old one goes with its code.
-// Returns the checklist's id.
-fn apply(member: Member, edit tx: Tx, correction: Correction) -> Int {
-  (id, visit) = (correction.id, correction.visit)
-  before = outings.placement(edit tx, member, id)
-  if visit == before.visit { return id }
-
-  left = outings.move_checklist(edit tx, member, before, outings.start(edit tx, visit))
-  if left == :companions {
-    // This undoes the move.
-    fail error.conflict("A shared outing can't be corrected.", code: "shared_outing")
-  }
-
-  judge_again(edit tx, member, id, correction.history)
-
-  // A reviewer may be about to judge what they saw at the old site and date. New ids make that
-  // miss.
-  tx.execute("update {access.own_sightings(member)} set id = default where checklist_id = {id}")
-  id
-}
-
-data Standing is Row { status: Status, species: Species }
-
-// A sighting was accepted or confirmed for one site and date, and may be unusual at another.
-fn judge_again(edit tx: Tx, member: Member, checklist_id: Int, history: History) {
-  sightings = tx.all<Standing>("""
-    select status, species.*
-    from {access.own_sightings(member)} join {access.species()} on species.id = species_id
-    where checklist_id = {checklist_id}
-    """)
-  held = sightings
-    .filter(each => unusual.corrected_status(each.status, each.species, history) == :pending)
-    .map(each => each.species.id.value)
-  tx.execute("""
-    update {access.own_sightings(member)} set status = 'pending', reviewer_id = null
-    where checklist_id = {checklist_id} and species_id = any({held})
-    """)
 }

@@ -12,6 +12,7 @@ import server/http
 import ./access { Bearer, Role }
 import ./accounts
 import ./checklists
+import ./corrections
 import ./database
 import ./life_list
 import ./reviews
@@ -24,6 +25,7 @@ fn add_routes(edit router: http.Router<Bearer>) {
   species.add_routes(edit router)
   sites.add_routes(edit router)
   checklists.add_routes(edit router)
+  corrections.add_routes(edit router)
   reviews.add_routes(edit router)
   life_list.add_routes(edit router)
   suggestions.add_routes(edit router)

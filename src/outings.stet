@@ -45,7 +45,7 @@ pub fn placement(edit tx: Tx, member: Member, checklist_id: Int) -> Placement {
 
 pub type LeftBehind = nobody | companions
 
-// Moves a checklist to the outing `to`. If it leaves nobody behind, its old outing is deleted.
+// Moves a checklist to the outing `to`, unless it's there. An outing that's left empty is deleted.
 pub fn move_checklist(edit tx: Tx, member: Member, from: Placement, to: Int) -> LeftBehind {
   if to == from.outing_id { return :nobody }
   tx.must_change("update {access.own_checklists(member)} set outing_id = {to} where id = {from.id}")
