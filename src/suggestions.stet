@@ -3,19 +3,18 @@ import error
 import format
 import json { Json }
 import time { Date }
-import url
 import server/db { Tx }
 import server/http { SignedIn }
 import server/slots
 import server/verbs { Verbs }
 import ./access { Bearer, Member, Site, Species }
 import ./counts { Counts, Tally, pool, reports_in }
-import ./geo { Latitude, Longitude, Point }
 import ./life_list
 import ./odds
 import ./planner { Stop }
 import ./rates { LastSeen, NearbySite }
-import ./recency { DayCount, RecentDays, Timeline }
+import ./recency { RecentDays, Timeline }
+import ./search { Search, StopCount, read_search }
 
 pub fn add_routes(edit router: http.Router<Bearer>) {
   // Reading millions of tallies can take more than the usual 250 ms, and can't go in `compute`.
@@ -24,37 +23,6 @@ pub fn add_routes(edit router: http.Router<Bearer>) {
     http.Options { cpu: 2s, memory: 640 << 20 },
     group => group.read("GET /suggestions", suggest),
   )
-}
-
-type Radius = F64 where 0.0 <= it <= 500.0
-type StopCount = Int where 1 <= it <= 10
-
-data Trip is http.Query {
-  latitude: Latitude,
-  longitude: Longitude,
-  radius_km: Radius,
-  date: Date? = none,
-  max_sites: StopCount = 3,
-}
-
-// This is apart from Trip, where an empty value is the same as none. Here it gets 400.
-data Recency { recent_days: DayCount? = none }
-Recency is http.Query { null_is_none = false }
-
-// The fields of Trip and Recency.
-const parameters: List<Text> = [
-  "latitude", "longitude", "radius_km", "date", "max_sites", "recent_days",
-]
-
-// The library ignores any other, so a misspelt search would be answered as if it were right.
-fn refuse_unknown_parameters(request: http.Request) {
-  query = request.target().cut('?').1 else return
-  for sent in url.parse_query(query) {
-    if not parameters.has(sent.name) {
-      unknown = error.bad_request("isn't a known parameter", code: "unknown_name")
-      fail error.with_field(unknown, sent.name)
-    }
-  }
 }
 
 // An optional field is only sent with `recent_days`, unless its record writes null.
@@ -123,22 +91,15 @@ SiteSummary is Json { writes_null = true }
 const most_at_once = 6
 
 // The caller is only admitted when their turn comes, since their role may have changed by then.
-fn suggest(
-  by: SignedIn<Bearer>,
-  request: http.Request,
-  sent_trip: http.Later<Trip>,
-  sent_recency: http.Later<Recency>,
-) -> Advice {
-  // This comes first, so that a misspelt name is reported in place of the one that's missing.
-  refuse_unknown_parameters(request)
-  (trip, recency) = (sent_trip.read(), sent_recency.read())
+fn suggest(by: SignedIn<Bearer>, request: http.Request, sent: http.Later<Search>) -> Advice {
+  search = read_search(request, sent)
   slots.run_when_free("suggestions", () => most_at_once, 20s, max_per_tenant: 1, () => {
     facts = db.snapshot(tx => {
       member = access.admit_member(by, edit tx)
-      gather(edit tx, member, trip, recency.recent_days)
+      gather(edit tx, member, search)
     })
 
-    request.compute(() => advise(facts, trip.max_sites))
+    request.compute(() => advise(facts, search.max_sites))
   }) else fail error.unavailable("Too many searches are waiting.")
 }
 
@@ -176,14 +137,13 @@ fn Facts.weighed(self) -> List<Counts>? {
   @timelines.map(sites => sites.map(site => site.weighed(@date)))
 }
 
-fn gather(edit tx: Tx, member: Member, trip: Trip, recent_days: DayCount?) -> Facts {
+fn gather(edit tx: Tx, member: Member, search: Search) -> Facts {
   // The planner gives a tie to the site that's listed first.
   claim if succeeds { rates.is_nearest_first(result.nearby) }
 
-  date = trip.date else time.date(Clock.now())
-  center = Point { latitude: trip.latitude, longitude: trip.longitude }
-  nearby = rates.sites_near(edit tx, center, trip.radius_km)
-  recent = recent_days.map(count => RecentDays { count, last: date })
+  date = search.date_or_today(Clock.now())
+  nearby = rates.sites_near(edit tx, search.center(), search.radius_km)
+  recent = search.recent_days.map(count => RecentDays { count, last: date })
   timelines = recent.map(days => rates.timelines(edit tx, member, nearby, days))
   counts = match timelines {
     some(sites) => sites.map(site => site.counts())
