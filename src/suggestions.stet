@@ -103,28 +103,30 @@ fn suggest(by: SignedIn<Bearer>, request: http.Request, sent: http.Later<Search>
   }) else fail error.unavailable("Too many searches are waiting.")
 }
 
-// `counts` and any `timelines` have an item for each of `nearby`, and `catalog` has each species
-// that's in them or in `last_seen`.
+// What's only read for a search with recent days.
+data Recent { timelines: List<Timeline>, last_seen: List<LastSeen> }
+
+// `counts` and any timelines have an item for each of `nearby`. `seen` is the member's list, and
+// `catalog` has each species that's in the counts or was last seen in the recent days.
 type Facts {
   date: Date,
   nearby: List<NearbySite>,
   counts: List<Counts>,
-  timelines: List<Timeline>?,
-  last_seen: List<LastSeen>?,
+  recent: Recent?,
   seen: Set<Int>,
   catalog: Map<Int, Species>,
 } where counts.size == nearby.size
-  claim if @timelines is some(sites) {
-    sites.size == @counts.size
-      and every at, site in sites { recency.has_same_counts(site, @counts[at]) }
+  claim if @recent is some(recent) {
+    recent.timelines.size == @counts.size
+      and every at, site in recent.timelines { recency.has_same_counts(site, @counts[at]) }
   }
 
 // Returns counts whose rates are each site's chances, or none if the search goes by plain rates.
 fn Facts.weighed(self) -> List<Counts>? {
-  claim match @timelines {
-    some(sites) => result is some(weighed)
-      and weighed.size == sites.size
-      and every at, site in sites {
+  claim match @recent {
+    some(recent) => result is some(weighed)
+      and weighed.size == recent.timelines.size
+      and every at, site in recent.timelines {
         if site.outings >= 5 {
           recency.has_chances(site, weighed[at], @date)
         } else {
@@ -134,7 +136,7 @@ fn Facts.weighed(self) -> List<Counts>? {
     none => result is none
   }
 
-  @timelines.map(sites => sites.map(site => site.weighed(@date)))
+  @recent.map(recent => recent.timelines.map(site => site.weighed(@date)))
 }
 
 fn gather(edit tx: Tx, member: Member, search: Search) -> Facts {
@@ -143,17 +145,22 @@ fn gather(edit tx: Tx, member: Member, search: Search) -> Facts {
 
   date = search.date_or_today(Clock.now())
   nearby = rates.sites_near(edit tx, search.center(), search.radius_km)
-  recent = search.recent_days.map(count => RecentDays { count, last: date })
-  timelines = recent.map(days => rates.timelines(edit tx, member, nearby, days))
-  counts = match timelines {
-    some(sites) => sites.map(site => site.counts())
+  recent = search.recent_days.map(count => {
+    days = RecentDays { count, last: date }
+    Recent {
+      timelines: rates.timelines(edit tx, member, nearby, days),
+      last_seen: rates.last_seen(edit tx, member, nearby, days),
+    }
+  })
+
+  counts = match recent {
+    some(dated) => dated.timelines.map(site => site.counts())
     none => rates.count(edit tx, member, nearby, date)
   }
 
-  last_seen = recent.map(days => rates.last_seen(edit tx, member, nearby, days))
   seen = life_list.species_ids(edit tx, member)
-  catalog = reported_species(edit tx, counts, last_seen else [])
-  Facts { date, nearby, counts, timelines, last_seen, seen, catalog }
+  catalog = reported_species(edit tx, counts, recent?.last_seen else [])
+  Facts { date, nearby, counts, recent, seen, catalog }
 }
 
 fn reported_species(edit tx: Tx, counts: [Counts], last_seen: [LastSeen]) -> Map<Int, Species> {
@@ -189,12 +196,12 @@ spec fn shows_prospect(
   counts = facts.counts.get(stop.at) else return false
   shows_rate(shown.rate.value, species_id, reports_in(counts.tallies, species_id), counts.outings)
     and identical(shown.added_chance, from_billionths(prospect.added_chance))
-    and match facts.timelines {
-      some(sites) => identical(
+    and match facts.recent {
+      some(recent) => identical(
         shown.chance,
         some(to_four_places(F64(prospect.tally.reports) / F64(stop.site.outings))),
       )
-        and any tally in sites[stop.at].tallies {
+        and any tally in recent.timelines[stop.at].tallies {
           tally.species_id == species_id
             and shown.recent_reports == tally.recent_reports
             and shown.last_reported?.day_number() == tally.last_reported
@@ -208,7 +215,7 @@ spec fn shows_stop(shown: Suggestion, stop: Stop, facts: Facts) -> Bool {
   shown.site_id == nearby.site.id.value
     and shown.name == nearby.site.name
     and shown.outings == facts.counts[stop.at].outings
-    and shown.recent_outings == facts.timelines.map(sites => sites[stop.at].recent_outings)
+    and shown.recent_outings == facts.recent.map(recent => recent.timelines[stop.at].recent_outings)
     and identical(shown.added_species, from_billionths(stop.gain))
     and shown.species.size == stop.prospects.size
     and (every line in shown.species {
@@ -272,8 +279,8 @@ fn advise(facts: Facts, max_sites: StopCount) -> Advice {
     shows_site(shown, facts.nearby[at].site, facts.counts[at], gain)
   }
 
-  claim match facts.last_seen {
-    some(all) => result.news is some(news) and shows_news(news, all, facts.seen)
+  claim match facts.recent {
+    some(recent) => result.news is some(news) and shows_news(news, recent.last_seen, facts.seen)
     none => result.news is none
   }
 
@@ -286,7 +293,7 @@ fn advise(facts: Facts, max_sites: StopCount) -> Advice {
 
   claim every site in result.sites { (site.expected_new_species is none) == (site.outings < 5) }
 
-  Facts { date, nearby, counts, last_seen, seen, catalog, .. } = facts
+  Facts { date, nearby, counts, seen, catalog, .. } = facts
   weighed = facts.weighed()
   chances = if weighed is some(sites) { sites[..] } else { counts[..] }
   stops = planner.plan(chances, seen, max_sites)
@@ -301,7 +308,7 @@ fn advise(facts: Facts, max_sites: StopCount) -> Advice {
     sites: List.filled_by(nearby.size, at => {
       summarize(nearby[at], counts[at], planner.gain_alone(chances[at], seen))
     }),
-    news: last_seen.map(all => describe_news(all, seen, catalog)),
+    news: facts.recent.map(recent => describe_news(recent.last_seen, seen, catalog)),
   }
 }
 
@@ -315,7 +322,7 @@ fn describe_stop(stop: Stop, facts: Facts) -> Suggestion {
     name: nearby.site.name,
     distance_km: to_one_place(nearby.distance_km),
     outings: facts.counts[stop.at].outings,
-    recent_outings: facts.timelines.map(sites => sites[stop.at].recent_outings),
+    recent_outings: facts.recent.map(recent => recent.timelines[stop.at].recent_outings),
     added_species: from_billionths(stop.gain),
     species: stop.prospects
       .sorted_by(prospect => (-prospect.added_chance, prospect.tally.species_id))
@@ -328,8 +335,8 @@ fn describe_prospect(prospect: planner.Prospect, stop: Stop, facts: Facts) -> Pr
 
   (species_id, counts) = (prospect.tally.species_id, facts.counts[stop.at])
   tally = Tally { species_id, reports: counts.reports(species_id) }
-  dated = facts.timelines.map(
-    sites => sites[stop.at].tally(species_id) else panic("it was reported there")
+  dated = facts.recent.map(
+    recent => recent.timelines[stop.at].tally(species_id) else panic("it was reported there")
   )
   chance = to_four_places(F64(prospect.tally.reports) / F64(stop.site.outings))
   Prospect {
