@@ -8,16 +8,23 @@ import big { Integer }
 import ./counts { Counts, Tally }
 import ./odds { Odds, certain, is_share, new_finds, trips_without }
 
-// A species to look for at a stop. `added_chance` is that of missing it at every earlier stop, and
-// then finding it here.
+// A species to look for at a stop. Its tally is from the stop's `weights`. `added_chance` is that
+// of missing it at every earlier stop, and then finding it here.
 pub data Prospect { tally: Tally, added_chance: Int }
 
-// `at` is the site's position among those that were given.
-pub data Stop { at: Int, site: Counts, gain: Int, prospects: List<Prospect> }
+// `at` is the site's position among those that were given, and `weights` are the counts given for
+// it. A recent outing may be in those several times, so they give chances, and not numbers of
+// outings.
+pub data Stop { at: Int, weights: Counts, gain: Int, prospects: List<Prospect> }
+
+// The chance of finding a species here, whatever the earlier stops had.
+pub fn Stop.chance_of(self, prospect: Prospect) -> F64 {
+  F64(prospect.tally.reports) / F64(@weights.outings)
+}
 
 // ## What a plan has to be, for claims
 
-spec fn route_of(stops: [Stop]) -> [Counts] { stops.map(stop => stop.site) }
+spec fn route_of(stops: [Stop]) -> [Counts] { stops.map(stop => stop.weights) }
 
 spec fn may_come_next(sites: [Counts], at: Int, earlier: [Stop]) -> Bool {
   0 <= at < sites.size and sites[at].outings >= 5 and every stop in earlier { stop.at != at }
@@ -53,14 +60,14 @@ spec fn has_nothing_to_add(sites: [Counts], earlier: [Stop], seen: Set<Int>) -> 
 // The stop shows the site's own tallies, for all of the species that aren't yet seen and no others.
 spec fn lists_what_is_missing(stop: Stop, seen: Set<Int>) -> Bool {
   stop.prospects.map(prospect => prospect.tally)
-    == stop.site.tallies.filter(tally => not seen.has(tally.species_id))
+    == stop.weights.tallies.filter(tally => not seen.has(tally.species_id))
 }
 
 spec fn has_formulas_numbers(stop: Stop, route: [Counts], seen: Set<Int>) -> Bool {
-  is_share(stop.gain, new_finds(route, stop.site.tallies, seen), route, stop.site)
+  is_share(stop.gain, new_finds(route, stop.weights.tallies, seen), route, stop.weights)
     and every prospect in stop.prospects {
       finds = trips_without(route, prospect.tally.species_id) * prospect.tally.reports
-      is_share(prospect.added_chance, finds, route, stop.site)
+      is_share(prospect.added_chance, finds, route, stop.weights)
     }
 }
 
@@ -73,7 +80,7 @@ pub fn plan(sites: [Counts], seen: Set<Int>, most: Size) -> List<Stop> {
   claim result.size == most or (result.size < most and has_nothing_to_add(sites, result, seen))
   claim every turn, stop in result { has_formulas_numbers(stop, route_of(result[..turn]), seen) }
   claim every stop in result {
-    stop.site == sites[stop.at] and lists_what_is_missing(stop, seen)
+    stop.weights == sites[stop.at] and lists_what_is_missing(stop, seen)
   }
 
   // Nobody is sent to an unknown site, to one site twice, or after a bird that they've seen.
@@ -91,19 +98,19 @@ pub fn plan(sites: [Counts], seen: Set<Int>, most: Size) -> List<Stop> {
 fn next_stop(sites: [Counts], seen: Set<Int>, earlier: [Stop], wanted: [Tally]) -> Stop? {
   claim match result {
     some(stop) => is_best_next(sites, stop.at, earlier, seen)
-      and stop.site == sites[stop.at]
+      and stop.weights == sites[stop.at]
       and lists_what_is_missing(stop, seen)
       and has_formulas_numbers(stop, route_of(earlier), seen)
     none => has_nothing_to_add(sites, earlier, seen)
   }
 
-  chances = odds.after(earlier.map(stop => stop.site), wanted)
+  chances = odds.after(earlier.map(stop => stop.weights), wanted)
   at = try best_site(sites, seen, earlier, chances)
   site = sites[at]
   prospects = site.tallies
     .filter(tally => not seen.has(tally.species_id))
     .map(tally => Prospect { tally, added_chance: chances.added_chance(site, tally) })
-  Stop { at, site, gain: chances.gain(site, seen), prospects }
+  Stop { at, weights: site, gain: chances.gain(site, seen), prospects }
 }
 
 // Within a round, a site's gain is in proportion to `finds / outings`.

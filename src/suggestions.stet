@@ -11,7 +11,7 @@ import ./access { Bearer, Member, Site, Species }
 import ./counts { Counts, Tally, pool, reports_in }
 import ./life_list
 import ./odds
-import ./planner { Stop }
+import ./planner { Prospect, Stop }
 import ./rates { LastSeen, NearbySite }
 import ./recency { RecentDays, Timeline }
 import ./search { Search, StopCount, read_search }
@@ -42,10 +42,10 @@ data Suggestion {
   outings: Int,
   recent_outings: Int?,
   added_species: F64,
-  species: List<Prospect>,
+  species: List<SuggestedSpecies>,
 }
 
-data Prospect {
+data SuggestedSpecies {
   rate: format.Flat<SpeciesRate>,
   added_chance: F64,
   recent_reports: Int?,
@@ -187,8 +187,8 @@ spec fn shows_rate(shown: SpeciesRate, species_id: Int, reports: Int, outings: I
 }
 
 spec fn shows_prospect(
-  shown: Prospect,
-  prospect: planner.Prospect,
+  shown: SuggestedSpecies,
+  prospect: Prospect,
   stop: Stop,
   facts: Facts,
 ) -> Bool {
@@ -199,7 +199,7 @@ spec fn shows_prospect(
     and match facts.recent {
       some(recent) => identical(
         shown.chance,
-        some(to_four_places(F64(prospect.tally.reports) / F64(stop.site.outings))),
+        some(to_four_places(F64(prospect.tally.reports) / F64(stop.weights.outings))),
       )
         and any tally in recent.timelines[stop.at].tallies {
           tally.species_id == species_id
@@ -312,7 +312,7 @@ fn advise(facts: Facts, max_sites: StopCount) -> Advice {
   }
 }
 
-// The stop's own counts may have been weighed, so those that are shown come from the facts.
+// The stop only has weights, so the counts that are shown come from the facts.
 fn describe_stop(stop: Stop, facts: Facts) -> Suggestion {
   claim shows_stop(result, stop, facts)
 
@@ -330,7 +330,7 @@ fn describe_stop(stop: Stop, facts: Facts) -> Suggestion {
   }
 }
 
-fn describe_prospect(prospect: planner.Prospect, stop: Stop, facts: Facts) -> Prospect {
+fn describe_prospect(prospect: Prospect, stop: Stop, facts: Facts) -> SuggestedSpecies {
   claim shows_prospect(result, prospect, stop, facts)
 
   (species_id, counts) = (prospect.tally.species_id, facts.counts[stop.at])
@@ -338,12 +338,11 @@ fn describe_prospect(prospect: planner.Prospect, stop: Stop, facts: Facts) -> Pr
   dated = facts.recent.map(
     recent => recent.timelines[stop.at].tally(species_id) else panic("it was reported there")
   )
-  chance = to_four_places(F64(prospect.tally.reports) / F64(stop.site.outings))
-  Prospect {
+  SuggestedSpecies {
     rate: format.Flat(describe_tally(tally, counts, facts.catalog)),
     added_chance: from_billionths(prospect.added_chance),
     recent_reports: dated?.recent_reports,
-    chance: if dated is none { none } else { chance },
+    chance: dated.map(_ => to_four_places(stop.chance_of(prospect))),
     last_reported: dated.map(each => Date.from_day_number(each.last_reported)),
   }
 }
