@@ -48,7 +48,7 @@ pub fn gather(edit tx: Tx, member: Member, search: Search) -> Facts {
   // The planner gives a tie to the site that's listed first.
   claim if succeeds { rates.is_nearest_first(result.nearby) }
 
-  date = search.date_or_today(Clock.now())
+  date = search.date else time.date(Clock.now())
   nearby = rates.sites_near(edit tx, search.center(), search.radius_km)
   recent = search.recent_days.map(count => {
     days = RecentDays { count, last: date }

@@ -10,30 +10,36 @@ import ./recency { DayCount }
 pub type Radius = F64 where 0.0 <= it <= 500.0
 pub type StopCount = Int where 1 <= it <= 10
 
+// An empty `date` is the same as none, which means today in UTC. Any other empty value gets 400.
 pub data Search {
   latitude: Latitude,
   longitude: Longitude,
   radius_km: Radius,
-  date: Date?? = none,
+  date: Date? = none,
   max_sites: StopCount = 3,
   recent_days: DayCount? = none,
 }
 
-// An empty value gets 400, except that an empty `date` is read as `some(none)`.
-pub Search is http.Query { null_is_none = false }
-
 pub fn Search.center(self) -> Point { Point { latitude: @latitude, longitude: @longitude } }
 
-// A search whose date is empty or left out is for today, in UTC.
-pub fn Search.date_or_today(self, now: Moment) -> Date {
-  if @date is some(some(date)) { date } else { time.date(now) }
-}
+// ## Reading it from a query
 
-const parameters = format.names_of<Search, http.InQuery>()
+// `recent_days` is read in a second pass, so that a slip in it is reported after any other. In one
+// pass, the library would report a bad escape such as `recent_days=%ff` first.
+pub Search is http.Query { skip recent_days }
+pub data SecondPass { recent_days: DayCount? = none }
+pub SecondPass is http.Query { null_is_none = false }
+
+const parameters =
+  format.names_of<Search, http.InQuery>() + format.names_of<SecondPass, http.InQuery>()
 
 // The library ignores an unknown parameter, so a misspelt search would be answered as if it were
 // right. This looks for one first, so that it's reported in place of the one that's missing.
-pub fn read_search(request: http.Request, sent: http.Later<Search>) -> Search {
+pub fn read_search(
+  request: http.Request,
+  first: http.Later<Search>,
+  second: http.Later<SecondPass>,
+) -> Search {
   for parameter in url.parse_query(request.target().cut('?').1 else "") {
     if not parameters.has(parameter.name) {
       unknown = error.bad_request("isn't a known parameter", code: "unknown_name")
@@ -41,5 +47,6 @@ pub fn read_search(request: http.Request, sent: http.Later<Search>) -> Search {
     }
   }
 
-  sent.read()
+  search = first.read()
+  Search { ..search, recent_days: second.read().recent_days }
 }

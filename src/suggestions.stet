@@ -8,7 +8,7 @@ import server/verbs { Verbs }
 import ./access { Bearer }
 import ./advice { Advice, advise }
 import ./facts { gather }
-import ./search { Search, read_search }
+import ./search { Search, SecondPass, read_search }
 
 pub fn add_routes(edit router: http.Router<Bearer>) {
   // Reading millions of tallies can take more than the usual 250 ms, and can't go in `compute`.
@@ -24,8 +24,13 @@ pub fn add_routes(edit router: http.Router<Bearer>) {
 const most_at_once = 6
 
 // The caller is only admitted when their turn comes, since their role may have changed by then.
-fn suggest(by: SignedIn<Bearer>, request: http.Request, sent: http.Later<Search>) -> Advice {
-  search = read_search(request, sent)
+fn suggest(
+  by: SignedIn<Bearer>,
+  request: http.Request,
+  first: http.Later<Search>,
+  second: http.Later<SecondPass>,
+) -> Advice {
+  search = read_search(request, first, second)
   slots.run_when_free("suggestions", () => most_at_once, 20s, max_per_tenant: 1, () => {
     facts = db.snapshot(tx => {
       member = access.admit_member(by, edit tx)

@@ -69,6 +69,8 @@ test "a search with several slips names an unknown parameter first, and recent_d
       ("recent_days=0", "radius_km"),
       ("recent_days=0&radius_km=50&date=soon", "date"),
       ("recent_days=0&radius_km=50&max_sites=0", "max_sites"),
+      ("recent_days=%ff&radius_km=50&max_sites=0", "max_sites"),
+      ("recent_days=%ff&radius_km=50", "recent_days"),
     ] {
       expect refuses(suggestions(admin(), query), wrong)
     }
